@@ -1,0 +1,97 @@
+// Spreads gifts from project to project, a hop at a time.
+import ./funds { Funds, Source }
+import ./money { Money }
+import ./records { Gift, Name }
+import ./splits { Split }
+
+// Less than this is a remainder, which stays with the project that it has reached.
+const smallest_passed: Money = 0.0001
+
+// A loop that hardly leaks could take longer to drain than anyone would wait. So whatever is still
+// moving after this many hops stays with the project that it has reached.
+const max_hops = 100_000
+
+// The projects that pass something on.
+pub type Splits = Map<Name, Split>
+
+// Returns what each project ends up with. The journal is replayed through this function, so it has
+// to go on giving the same answers.
+pub fn spread(gifts: [Gift], splits: Splits, hops: Int = max_hops) -> Map<Name, Funds> {
+  require hops >= 1
+  claim result.values().sum(funds => funds.total.units) == given(gifts)
+  claim terminates
+
+  var flow = Flow {}
+  for at, gift in gifts {
+    invariant flow.total() == given(gifts[..at])
+
+    source: Source = if gift.donor is some(donor) { :donor(donor) } else { :anonymous }
+    flow.receive(gift.project, source, money.from_cash(gift.amount), splits.get(gift.project))
+  }
+
+  for _ in 1..hops {
+    invariant flow.total() == given(gifts)
+
+    if flow.leaving.is_empty() { break }
+    flow.hop(splits, onward: splits)
+  }
+
+  flow.hop(splits, onward: Map())
+  flow.kept
+}
+
+// The gifts' total, in Money's units.
+pub spec fn given(gifts: [Gift]) -> Int { gifts.sum(gift => gift.amount.units * 10_000) }
+
+// `leaving` has what each project is about to pass on, combined from all of its sources.
+type Flow { kept: Map<Name, Funds> = Map(), leaving: Map<Name, Money> = Map() }
+
+spec fn Flow.total(self) -> Int {
+  @kept.values().sum(funds => funds.total.units) + @leaving.values().sum(amount => amount.units)
+}
+
+fn Flow.receive(edit self, project: Name, source: Source, amount: Money, split: read Split?) {
+  require amount >= 0
+  claim @total() == (old self).total() + amount.units
+  claim if split is none { identical(@leaving, old @leaving) }
+
+  passed = if split is some(chosen) and amount >= smallest_passed {
+    chosen.passed_on(amount)
+  } else {
+    0
+  }
+
+  if passed > 0 { @leaving.get_or_insert(project, 0) += passed }
+  if passed < amount {
+    @kept.get_or_insert_by(project, Funds.new).add(source, amount - passed)
+  }
+}
+
+// Moves all that's leaving to its recipients, who pass it on as `onward` says.
+fn Flow.hop(edit self, splits: Splits, onward: Splits) {
+  claim @total() == (old self).total()
+  claim if onward.is_empty() { @leaving.is_empty() }
+
+  departures = replace(edit @leaving, Map()).entry_list()
+  for at, departure in departures {
+    invariant @total() + departures[at..].sum(each => each.value.units) == (old self).total()
+    invariant if onward.is_empty() { @leaving.is_empty() }
+
+    split = splits.get(departure.key) else panic("only a project with a Split passes money on")
+    @pass_on(departure.key, departure.value, split, onward)
+  }
+}
+
+fn Flow.pass_on(edit self, project: Name, amount: Money, split: Split, onward: Splits) {
+  claim @total() == (old self).total() + amount.units
+  claim if onward.is_empty() { identical(@leaving, old @leaving) }
+
+  source = Source.project(project)
+  parts = split.divide(amount)
+  for at, part in parts {
+    invariant @total() == (old self).total() + parts[..at].sum(each => each.units)
+
+    recipient = split.recipients[at]
+    @receive(recipient, source, part, onward.get(recipient))
+  }
+}
