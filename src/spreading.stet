@@ -1,5 +1,6 @@
 // Spreads gifts from project to project, a hop at a time.
 import ./funds { Funds, Source }
+import ./loops
 import ./money { Money }
 import ./records { Gift, Name }
 import ./splits { Split }
@@ -21,7 +22,7 @@ pub fn spread(gifts: [Gift], splits: Splits, hops: Int = max_hops) -> Map<Name, 
   claim result.values().sum(funds => funds.total.units) == given(gifts)
   claim terminates
 
-  var flow = Flow {}
+  var flow = Flow { in_closed_loop: loops.closed(splits) }
   for at, gift in gifts {
     invariant flow.total() == given(gifts[..at])
 
@@ -44,7 +45,11 @@ pub fn spread(gifts: [Gift], splits: Splits, hops: Int = max_hops) -> Map<Name, 
 pub spec fn given(gifts: [Gift]) -> Int { gifts.sum(gift => gift.amount.units * 10_000) }
 
 // `leaving` has what each project is about to pass on, combined from all of its sources.
-type Flow { kept: Map<Name, Funds> = Map(), leaving: Map<Name, Money> = Map() }
+type Flow {
+  in_closed_loop: Set<Name>,
+  kept: Map<Name, Funds> = Map(),
+  leaving: Map<Name, Money> = Map(),
+}
 
 spec fn Flow.total(self) -> Int {
   @kept.values().sum(funds => funds.total.units) + @leaving.values().sum(amount => amount.units)
@@ -55,7 +60,7 @@ fn Flow.receive(edit self, project: Name, source: Source, amount: Money, split: 
   claim @total() == (old self).total() + amount.units
   claim if split is none { identical(@leaving, old @leaving) }
 
-  passed = if split is some(chosen) and amount >= smallest_passed {
+  passed = if split is some(chosen) and not @stops_at(project, amount) {
     chosen.passed_on(amount)
   } else {
     0
@@ -65,6 +70,11 @@ fn Flow.receive(edit self, project: Name, source: Source, amount: Money, split: 
   if passed < amount {
     @kept.get_or_insert_by(project, Funds.new).add(source, amount - passed)
   }
+}
+
+// Money that entered a closed loop would circulate forever, so the first member keeps it.
+fn Flow.stops_at(self, project: Name, amount: Money) -> Bool {
+  amount < smallest_passed or @in_closed_loop.has(project)
 }
 
 // Moves all that's leaving to its recipients, who pass it on as `onward` says.

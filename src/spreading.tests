@@ -46,3 +46,87 @@ test "the largest gift goes round a loop without overflowing" {
   kept = spread([gift_to("a", money.capacity)], splits_of([("a", "b", 90), ("b", "a", 100)]))
   expect kept.values().sum(funds => funds.total) == money.from_cash(money.capacity)
 }
+
+test "money stops at the first project that it reaches in a closed loop" {
+  edges = splits_of([("feeder", "b", 100), ("a", "b", 100), ("b", "a", 100), ("me", "me", 100)])
+  kept = spread([gift_to("feeder", 5), gift_to("a", 7), gift_to("me", 9)], edges)
+  expect kept.size == 3 and kept["b"].total == 5 and kept["a"].total == 7 and kept["me"].total == 9
+}
+
+test "a loop in which nobody keeps anything still drains if it has a way out" {
+  edges = splits_of([("a", "b", 100), ("b", "a", 99), ("b", "out", 1)])
+  expect spread([gift_to("a", 5)], edges)["out"].total > 4.9998
+}
+
+test "a loop that would take almost forever to drain is stopped" {
+  // Money only gets out by taking the 0.01% path three times in a row.
+  edges = splits_of([
+    ("a", "a", 99.99),
+    ("a", "b", 0.01),
+    ("b", "a", 99.99),
+    ("b", "c", 0.01),
+    ("c", "a", 99.99),
+    ("c", "out", 0.01),
+  ])
+  kept = spread([gift_to("a", 1000)], edges, hops: 1000)
+  expect kept.values().sum(funds => funds.total) == 1000 and kept["a"].total > 999
+}
+
+// ## A model in floating point, with no rounding and no remainders
+
+type Place = Int where 0 <= it <= 3
+type Quarters = Int where 1 <= it <= 4
+type Dollars = Int where 1 <= it <= 1000
+
+// `quarters[from][to]` is how many quarters of its money one project passes to another.
+fn model(quarters: [[Int; 4]; 4], gifts: [(Place, Dollars)]) -> [F64; 4] {
+  var reaches = [[false; 4]; 4]
+  for i in 0..4 {
+    for j in 0..4 { reaches[i][j] = i == j or quarters[i][j] > 0 }
+  }
+
+  for via in 0..4 {
+    for i in 0..4 {
+      for j in 0..4 {
+        if reaches[i][via] and reaches[via][j] { reaches[i][j] = true }
+      }
+    }
+  }
+
+  var moving = [0.0; 4], kept = [0.0; 4]
+  for (place, dollars) in gifts { moving[place] += F64(dollars) }
+  while moving.any(amount => amount > 1e-9) {
+    for i in 0..4 {
+      amount = replace(edit moving[i], 0.0)
+      kept[i] += amount
+      is_closed =
+        [0, 1, 2, 3].all(j => not reaches[i][j] or (reaches[j][i] and quarters[j].sum() == 4))
+      if is_closed { continue }
+      for j in 0..4 {
+        moving[j] += amount * F64(quarters[i][j]) / 4.0
+        kept[i] -= amount * F64(quarters[i][j]) / 4.0
+      }
+    }
+  }
+
+  kept
+}
+
+test "every project ends within a cent of its exact amount" (
+  choices: List<(Place, Place, Quarters)>,
+  gifts: List<(Place, Dollars)>,
+) {
+  names: [Str] = ["a", "b", "c", "d"]
+  var quarters = [[0; 4]; 4], edges = List<(Str, Str, Percent)>()
+  for (from, to, count) in choices {
+    if quarters[from][to] > 0 or quarters[from].sum() + count > 4 { continue }
+    quarters[from][to] = count
+    edges.push((names[from], names[to], Percent(25 * count)))
+  }
+
+  given_gifts = gifts.map(((place, dollars)) => gift_to(names[place], money.Cash(dollars)))
+  kept = spread(given_gifts, splits_of(edges))
+  for place, exact in model(quarters, gifts) {
+    expect (F64(kept.get(names[place])?.total else 0) - exact).abs() < 0.01
+  }
+}
