@@ -1,0 +1,127 @@
+// The books in memory. They change only by entries, which the journal saves and replays.
+import json { Json }
+import ./accounts { Account }
+import ./money { Amount, Cash }
+import ./payouts { Outcome, Terms }
+import ./records { Gift, Name, Record }
+import ./splits { Split }
+import ./spreading { Splits, given }
+
+pub type Entry = record(Record) | spread | open(Opening) | settle(Settlement)
+pub Entry is Json { is_saved = true }
+
+// The amount follows from the earlier entries. It's saved so that a replay that came to another
+// amount would be refused.
+pub data Opening { project: Name, amount: Cash, terms: Terms, at: Moment }
+pub data Settlement { project: Name, number: Int, outcome: Outcome }
+
+pub table Refusal | message: Str {
+  repeated        | "it's already recorded"
+  id_taken        | "a different record already has its id"
+  books_full      | "the books can't hold more than 9 trillion in all"
+  not_due         | "that payout isn't due"
+  not_under_way   | "that payout isn't under way"
+}
+
+// `arrived` has the gifts that haven't been spread yet.
+pub type Ledger {
+  pub readonly received: Amount = 0,
+  pub readonly records: Map<Name, Record> = Map(),
+  pub readonly arrived: List<Gift> = [],
+  pub readonly splits: Splits = Map(),
+  pub readonly accounts: Map<Name, Account> = Map(),
+}
+  // Each id's gift is counted once, and every cent of it is unspread or in an account.
+  claim @received.units == @records.values().sum(record => cents_given(record))
+  claim @received.units * 10_000 == given(@arrived) + credited(@accounts)
+
+  // The percentages never change under a gift that's still to be spread.
+  claim every method { identical(@splits, old @splits) or @arrived.is_empty() }
+
+spec fn cents_given(record: Record) -> Int {
+  if record is :gift(gift) { gift.amount.units } else { 0 }
+}
+
+spec fn credited(accounts: Map<Name, Account>) -> Int {
+  accounts.values().sum(account => account.credited.units)
+}
+
+pub fn Ledger.new() -> Ledger { Ledger {} }
+
+pub fn Ledger.apply(edit self, entry: Entry) fails Refusal {
+  claim if fails { identical(self, old self) }
+
+  match entry {
+    :record(record) => @record(record)
+    :spread => @spread()
+    :open(opening) => @open(opening)
+    :settle(settlement) => @settle(settlement)
+  }
+}
+
+fn Ledger.record(edit self, record: Record) fails Refusal {
+  claim if fails { identical(self, old self) }
+  claim if (old @records).has(record.id()) { fails }
+  claim if succeeds { @records.get(record.id()) == record }
+
+  if @records.get(record.id()) is some(earlier) {
+    fail if earlier == record { Refusal.repeated } else { Refusal.id_taken }
+  }
+
+  match record {
+    :gift(gift) => {
+      @received = Amount.of(@received + gift.amount) else fail Refusal.books_full
+      @arrived.push(gift)
+    }
+    :choice(choice) => {
+      @spread()  // The gifts that came first follow the old percentages.
+      if Split.of(choice.passes) is some(split) {
+        @splits[choice.project] = split
+      } else {
+        _ = @splits.swap_remove(choice.project)
+      }
+    }
+    :details(details) =>
+      @accounts.get_or_insert_by(details.project, Account.new).set_destination(details.destination)
+  }
+
+  @records[record.id()] = record
+}
+
+fn Ledger.spread(edit self) {
+  claim @arrived.is_empty()
+  claim identical(self, Ledger { ..old self, arrived: @arrived, accounts: @accounts })
+
+  if @arrived.is_empty() { return }
+  credits = spreading.spread(@arrived, @splits).entry_list()
+  for at, credit in credits {
+    invariant credited(@accounts)
+      == credited(old @accounts) + credits[..at].sum(each => each.value.total.units)
+
+    @accounts.get_or_insert_by(credit.key, Account.new).credit(credit.value)
+  }
+
+  @arrived.clear()
+}
+
+fn Ledger.open(edit self, opening: Opening) fails Refusal {
+  claim if fails { identical(self, old self) }
+
+  edit account = @accounts.get(opening.project) else fail Refusal.not_due
+  if account.due(opening.terms) != opening.amount { fail Refusal.not_due }
+  account.open_payout(opening.project, opening.terms, opening.at)
+}
+
+fn Ledger.settle(edit self, settlement: Settlement) fails Refusal {
+  claim if fails { identical(self, old self) }
+
+  edit account = @accounts.get(settlement.project) else fail Refusal.not_under_way
+  if account.sending?.number != settlement.number { fail Refusal.not_under_way }
+  account.settle(settlement.outcome)
+}
+
+// The payout that this project is due now, if there is one. It depends on no other project.
+pub fn Ledger.opening(self, project: Name, terms: Terms, now: Moment) -> Opening? {
+  amount = try (try @accounts.get(project)).due(terms)
+  Opening { project, amount, terms, at: now }
+}
