@@ -1,0 +1,118 @@
+// The books on disk: a file to which lines are only ever added. Each line is a checksum, the line's
+// number and some JSON. The first is the header, and each of the others is a batch of entries,
+// which count together or not at all.
+import crc
+import io
+import json { Json }
+import uuid
+import ./ledger { Entry, Ledger }
+
+// `id` keeps these books' payouts apart from others' at the same service.
+data Header { id: Text }
+Header is Json { is_saved = true }
+
+pub data Books { id: Text, ledger: Ledger }
+
+pub type Problem = no_books | already_exists | in_use | damaged(line: Int)
+
+pub Problem is Shown {
+  fn text(self) -> LogLine {
+    match self {
+      :no_books => "there are no books in that folder, and `upstream init` starts new ones"
+      :already_exists => "that folder already has books"
+      :in_use => "another worker is using those books"
+      :damaged(line) => "line {line} of the journal is damaged"
+    }
+  }
+}
+
+// The right to add to the books, which only one worker has at a time.
+pub type Journal { lock: io.Lock, file: io.Appender, line_count: Int }
+
+fn path_in(folder: Path) -> Path { "{folder}/journal" }
+
+pub fn create(folder: Path) {
+  io.make_folders(folder)
+  header = Header { id: "{uuid.v4(Random.bytes(16))}" }
+  io.save_new(
+    path_in(folder),
+    frame(1, json.encode(header)),
+  ) catch io.Error { reason: :exists, .. } {
+    fail Problem.already_exists
+  }
+}
+
+// This needs no lock, so it works beside a running worker.
+pub fn read(folder: Path) -> Books {
+  replay(folder, _ => {}).0
+}
+
+// The journal is copied as it's read. That drops a last line that a crash cut short. It also makes
+// sure that all the rest is on the disk, even if the last run's sync failed, so that no payout is
+// sent that a power cut could make us forget.
+pub fn open(folder: Path) -> (Journal, Books) {
+  if not io.exists(path_in(folder)) { fail Problem.no_books }
+  lock = io.lock("{folder}/", 0s) catch io.Error { reason: :busy, .. } { fail Problem.in_use }
+
+  var replayed: (Books, Int)? = none
+  io.save_with(path_in(folder), add => {
+    replayed = replay(folder, line => add(concat([line, "\n"])))
+  })
+
+  (books, line_count) = replayed else panic("the save has called its closure")
+  (Journal { lock, file: io.open_appender(path_in(folder)), line_count }, books)
+}
+
+// The entries are on the disk when this returns.
+pub fn Journal.append(edit self, entries: [Entry]) {
+  claim if succeeds { io.Appender.sync returned _ }
+
+  @file.add(frame(@line_count + 1, json.encode(entries)))
+  @file.sync()
+  @line_count += 1
+}
+
+// Passes each whole line to `on_line`, and returns the books and the number of those lines.
+fn replay<E>(folder: Path, on_line: fn([u8]) fails E) -> (Books, Int) {
+  var reader = io.reader(path_in(folder)) catch io.Error { reason: :missing, .. } {
+    fail Problem.no_books
+  }
+
+  first = reader.read_until('\n') else []
+  header = parse_line<Header>(1, first) else fail Problem.damaged(1)
+  on_line(first)
+
+  var books = Books { id: header.id, ledger: Ledger() }, line_count = 1
+  loop {
+    start = reader.position()
+    line = reader.read_until('\n') else break
+    entries = parse_line<List<Entry>>(line_count + 1, line) else {
+      // A crash leaves a last line that has no end, or has zeros where a page wasn't written.
+      is_torn = reader.position() == start + line.size or (line.has(0) and reader.fill(1) == 0)
+      if is_torn { break }
+      fail Problem.damaged(line_count + 1)
+    }
+
+    for entry in entries {
+      books.ledger.apply(entry) catch _ { fail Problem.damaged(line_count + 1) }
+    }
+
+    on_line(line)
+    line_count += 1
+  }
+
+  (books, line_count)
+}
+
+fn frame(number: Int, value: Str) -> Text {
+  body = "{number} {value}"
+  "{checksum(body)} {body}\n"
+}
+
+fn parse_line<T: Json + Owned>(number: Int, line: [u8]) -> T? {
+  (sum, some(body)) = line.cut(' ') else return none
+  if sum != checksum(body).bytes { return none }
+  json.decode_saved<T>(try body.strip_prefix("{number} ")) catch _ { none }
+}
+
+fn checksum(body: [u8]) -> Text { crc.crc32(0, body).hex(8) }
