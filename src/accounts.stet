@@ -27,7 +27,7 @@ pub type Account {
   // Once it's opened, a payout stays as it is until it's settled, and then it stays in the history.
   claim every method { keeps_payouts(old self, self) }
 
-spec fn spent(settled: Settled) -> Int {
+pub spec fn spent(settled: Settled) -> Int {
   payout = settled.payout
   if settled.outcome is :paid(_) {
     (payout.amount.units + payout.terms.fee.units) * 10_000
