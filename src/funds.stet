@@ -1,9 +1,11 @@
 // Money that remembers where it came from.
+import json { Json }
 import ./money { Money }
 import ./records { Name }
 
 // `carried_over` is the fraction of a cent that a project's last payout left behind.
 pub type Source = donor(Text) | anonymous | project(Name) | carried_over
+pub Source is Json
 
 pub type Funds { pub readonly total: Money, pub readonly by_source: Map<Source, Money> }
   claim @total == @by_source.values().sum()
