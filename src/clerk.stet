@@ -1,34 +1,54 @@
 // Decides what to do about each piece of news, without touching the outside world.
 import printf
-import ./ledger { Entry, Ledger, Refusal }
-import ./records { Record }
+import ./ledger { Entry, Ledger, Refusal, Settlement }
+import ./payouts { Payout, Terms }
+import ./records { Name, Record }
 
 pub type News =
   | record(line: Int, Record)
   | bad_line(line: Int, why: Text)
-  | round  // It's time to spread the gifts that have arrived.
+  | round  // It's time to spread the gifts that have arrived, and to pay what's due.
+  | settled(Settlement)
   | input_ended
 
 // What has been decided and not yet done. The entries have to be saved before the rest is acted on.
-pub data Batch { entries: List<Entry> = [], answers: Text = "" }
+pub data Batch {
+  entries: List<Entry> = [],
+  answers: Text = "",
+  payouts: List<Payout> = [],
+  settled: List<Settlement> = [],
+}
 
 pub type Clerk {
   pub readonly books: Ledger,
   pub readonly refused_lines: Int = 0,
   pub readonly has_input_ended: Bool = false,
-  batch: Batch = Batch {},
+  pub readonly under_way: Int,
+  terms: Terms,
+  batch: Batch,
 }
 
-pub fn Clerk.new(take books: Ledger) -> Clerk { Clerk { books } }
+// The first batch has the payouts that an earlier run left under way.
+pub fn Clerk.new(take books: Ledger, terms: Terms) -> Clerk {
+  var payouts = List<Payout>()
+  for _, account in books.accounts {
+    if account.sending is some(payout) { payouts.push(payout) }
+  }
 
-pub fn Clerk.handle(edit self, news: News) {
+  Clerk { books, under_way: payouts.size, terms, batch: Batch { payouts } }
+}
+
+pub fn Clerk.is_finished(self) -> Bool { @has_input_ended and @under_way == 0 }
+
+pub fn Clerk.handle(edit self, news: News, now: Moment) {
   match news {
     :record(line, record) => @take_record(line, record)
     :bad_line(line, why) => @refuse(line, why)
-    :round => @run_round()
+    :round => @run_round(now)
+    :settled(settlement) => @settle(settlement, now)
     :input_ended => {
       @has_input_ended = true
-      @run_round()
+      @run_round(now)
     }
   }
 }
@@ -49,9 +69,27 @@ fn Clerk.refuse(edit self, line: Int, why: Str) {
   @batch.answers.add("refused line {line}: {printf.replace_control_chars(why)}\n")
 }
 
-fn Clerk.run_round(edit self) {
-  if not @books.arrived.is_empty() {
-    @enter(:spread) catch _ { panic("spreading is never refused") }
+fn Clerk.run_round(edit self, now: Moment) {
+  if not @books.arrived.is_empty() { @enter_own(:spread) }
+  for project in @books.accounts.keys() { @pay_if_due(project, now) }
+}
+
+fn Clerk.pay_if_due(edit self, project: Name, now: Moment) {
+  @enter_own(:open(@books.opening(project, @terms, now) else return))
+  @batch.payouts.push(@books.accounts[project].sending else panic("it has just been opened"))
+  @under_way += 1
+}
+
+fn Clerk.settle(edit self, settlement: Settlement, now: Moment) {
+  @enter_own(:settle(settlement))
+  @under_way -= 1
+  @batch.settled.push(settlement)
+  @pay_if_due(settlement.project, now)  // It may have missed rounds while this one was under way.
+}
+
+fn Clerk.enter_own(edit self, take entry: Entry) {
+  @enter(entry) catch refusal {
+    panic("the clerk's own entry was refused: {refusal.message}")
   }
 }
 

@@ -1,33 +1,71 @@
 // upstream init BOOKS
-// upstream run BOOKS < RECORDS
+// upstream run BOOKS --fee AMOUNT < RECORDS
 // upstream status BOOKS
+//
+// PAYOUTS_URL says where the payout service is, and PAYOUTS_TOKEN is its token.
 import cli
+import client
 import io
 import system
 import ./journal
+import ./money
+import ./payouts
+import ./records
 import ./reports
+import ./service
 import ./worker
 
 // Divides gifts among projects and the projects that they support, and pays them out.
 type Command =
   | init(books: cli.File)      // start new books in a folder
-  | run(books: cli.File, Run)  // take in records from standard input
+  | run(books: cli.File, Run)  // take in records from standard input, and pay out
   | status(books: cli.File)    // show where every cent is
 
 Command is cli.Cli
 
 data Run {
-  every: Period = 10m,  // how often to spread the gifts that have arrived
+  fee: money.Amount,                   // what the service charges for each payout
+  max_fee_percent: records.Share = 2,  // pay only when the fee is at most this much of a balance
+  every: Period = 10m,                 // how often to spread gifts and pay what's due
+  calls: CallCount = 8,                // how many calls to make to the service at once
+  timeout: Period = 1m,                // how long to wait for each call
+  patience: Period = 10m,              // once the input ends, stop if nothing settles for this long
 }
 
-Run is cli.Cli { every as "--every DURATION" }
+Run is cli.Cli {
+  fee as "--fee AMOUNT"
+  max_fee_percent as "--max-fee-percent PERCENT"
+  every as "--every DURATION"
+  timeout as "--timeout DURATION"
+  patience as "--patience DURATION"
+}
 
 type Period = Duration where it > 0s
+type CallCount = Size where it >= 1
 
-fn run(books: Path, options: Run) -> u8 {
-  summary = worker.run(books, worker.Options { round_every: options.every })
-  if summary.refused_lines == 0 { return 0 }
-  io.report(1, "upstream: lines refused: {summary.refused_lines}")
+fn run(books: Path, given: Run) -> u8 {
+  options = worker.Options {
+    terms: payouts.Terms { fee: given.fee, max_fee_percent: given.max_fee_percent },
+    round_every: given.every,
+    max_calls: given.calls,
+    patience: given.patience,
+  }
+
+  // The pool is quiet because each failed try is logged along with its payout.
+  summary = with Http = client.new_pool(quiet: true) {
+    worker.run(books, service.from_settings(given.timeout), options)
+  }
+
+  var exit_code: u8 = 0
+  if summary.under_way > 0 {
+    exit_code = io.report(3, "upstream: payouts left for the next run: {summary.under_way}")
+  }
+
+  if summary.refused_lines > 0 {
+    exit_code = io.report(1, "upstream: lines refused: {summary.refused_lines}")
+  }
+
+  exit_code
 }
 
 fn carry_out(command: Command) -> u8 {

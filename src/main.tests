@@ -1,12 +1,42 @@
 // These tests run the real main on a simulated machine.
-import server/scenarios { CommandResult, run_command, start_command, wait }
-import ./samples { choice_line, gift_line }
+import json
+import server/scenarios {
+  CommandResult, FakeResponse, PeerRequest, Peers, becomes_true, peer_address, run_command,
+  set_peer, start_command, wait,
+}
+import ./money { Cash }
+import ./samples { choice_line, details_line, gift_line }
 
-with scenarios
+// The payout service as README.md describes it. It refuses the destination "closed", and never
+// manages to answer for "stuck". `paid` is what each destination has really got.
+shared type FakeService { bodies: Map<Text, Text> = Map(), paid: Map<Text, Cash> = Map() }
+
+FakeService is Peers {
+  fn respond(edit self, request: PeerRequest) -> FakeResponse {
+    expect request.route == ["POST", "payouts"]
+    expect request.header("authorization") == "Bearer placeholder-token"
+    key = request.header("idempotency-key") else panic("every payout has a key")
+    is_new = not @bodies.has(key)
+    expect @bodies.get_or_insert(key, request.body) == request.body  // A retry is the same payout.
+
+    destination = request.text_at("destination")
+    if destination == "stuck" { return FakeResponse { status: 500 } }
+    if destination == "closed" {
+      return FakeResponse { body: `{"status":"refused","reason":"account closed"}` }
+    }
+
+    amount = json.parse(request.body).at("amount").decode<Cash>() catch e { panic("{e}") }
+    if is_new { @paid.get_or_insert(destination, 0) += amount }
+    FakeResponse { body: `{"status":"paid","reference":"tr_1"}` }
+  }
+}
+
+with scenarios, Peers = FakeService {}
 
 // Runs a test's commands on a machine that has new books.
 fn with_books(scene: fn()) {
-  scenarios.run(main, autostart: false, () => {
+  variables: [Str] = ["PAYOUTS_URL={peer_address("service")}", "PAYOUTS_TOKEN=placeholder-token"]
+  scenarios.run(main, autostart: false, settings: variables, () => {
     expect run_command("init books") == CommandResult {}
     scene()
   })
@@ -29,7 +59,7 @@ test "a mistyped folder isn't taken for empty books" {
 
 // ## Taking in records
 
-const run_books = "run books"
+const run_books = "run books --fee 0.25"
 
 // A row of the status, with single spaces: paid, being paid, waiting and fees.
 fn row(label: Str) -> Text {
@@ -80,5 +110,83 @@ test "gifts are answered at once, and spread at the next round" {
     expect row("not spread yet") == "" and row("zlib").starts_with("0.00 0.00 2.00 0.00")
     process.close_input()
     expect process.wait_for_exit(1s) == 0
+  })
+}
+
+// ## Paying out
+
+fn payable(project: Str, destination: Str, amount: Cash) -> Text {
+  details_line("d-{project}", project, destination) + gift_line("g-{project}", project, amount)
+}
+
+test "small gifts are combined until they justify the fee" {
+  with_books(() => {
+    expect run_command(run_books, input: payable("app", "bank", 12.49)).exit_code == 0
+    expect Peers.bodies.is_empty()
+
+    expect run_command(run_books, input: gift_line("g2", "app", 0.01))
+      == CommandResult { stdout: "recorded g2\n", stderr: "payout 1 to app was paid: tr_1\n" }
+    expect Peers.paid["bank"] == 12.25 and row("app") == "12.25 0.00 0.00 0.25"
+  })
+}
+
+test "a project with no details still passes money on, and is paid when they come" {
+  with_books(() => {
+    input = choice_line("c1", "app", [("zlib", 40)]) + gift_line("g1", "app", 100)
+    _ = run_command(run_books, input: input + details_line("d1", "zlib", "bank-z"))
+    expect Peers.paid.keys() == ["bank-z"] and Peers.paid["bank-z"] == 39.75
+
+    _ = run_command(run_books, input: details_line("d2", "app", "bank-a"))
+    expect Peers.paid["bank-a"] == 59.75 and row("in all") == "99.50 0.00 0.00 0.50"
+  })
+}
+
+test "a refused payout costs nothing, and waits for new details" {
+  with_books(() => {
+    expect run_command(run_books, input: payable("app", "closed", 20)).exit_code == 0
+    expect row("app") == "0.00 0.00 20.00 0.00 needs payment details"
+
+    _ = run_command(run_books, input: details_line("d2", "app", "bank"))
+    expect Peers.paid["bank"] == 19.75 and Peers.bodies.size == 2
+  })
+}
+
+test "a payout that's stuck holds up no other, and is left for the next run" {
+  with_books(() => {
+    input = payable("app", "stuck", 20) + payable("zlib", "bank", 30)
+    result = run_command("{run_books} --calls 1 --patience 10s", input: input)
+    expect result.exit_code == 3 and result.stderr.ends_with("left for the next run: 1\n")
+    expect row("app") == "0.00 20.00 0.00 0.00" and Peers.paid["bank"] == 29.75
+  })
+}
+
+test "gifts go on arriving during an outage, and share one fee after it" {
+  with_books(() => {
+    set_peer("service", each(:down, :stall, :status(503), :slow(2m), :late(5s)))
+    process = start_command("{run_books} --every 1m")
+    process.type_text(payable("app", "bank", 20))
+    for id in ["g2", "g3"] {
+      wait(90s)
+      process.type_text(gift_line(id, "app", 50))
+      expect becomes_true(1s, () => process.stdout().ends_with("recorded {id}\n"))
+    }
+
+    wait(1m)
+    expect row("app") == "0.00 20.00 100.00 0.00"
+    set_peer("service", :ok)
+    process.close_input()
+    expect process.wait_for_exit(10m) == 0
+    expect Peers.paid["bank"] == 119.50 and row("app") == "119.50 0.00 0.00 0.50"
+  })
+}
+
+test "a slow service gets several calls at once, up to the limit" {
+  with_books(() => {
+    set_peer("service", :slow(30s))
+    input = ["a", "b", "c", "d", "e", "f"].map(project => payable(project, "bank", 20)).join("")
+    process = start_command("{run_books} --calls 3", piped_input: input.bytes)
+    wait(45s)
+    expect row("in all") == "59.25 60.00 0.00 0.75"
+    expect process.wait_for_exit(20s) == 0
   })
 }

@@ -1,14 +1,19 @@
 // The running worker. One task owns the books, and the others send it news through a queue.
 import io
 import queue
+import semaphore
+import system
 import tasks
 import ./clerk { Batch, Clerk, News }
 import ./journal { Journal }
+import ./ledger { Settlement }
+import ./payouts { Payout, Terms }
 import ./records
+import ./service { Calls, Service }
 
-pub data Options { round_every: Duration }
+pub data Options { terms: Terms, round_every: Duration, max_calls: Size, patience: Duration }
 
-pub data Summary { refused_lines: Int }
+pub data Summary { refused_lines: Int, under_way: Int }
 
 // How much news may wait, and so how much can share one sync. When the queue is full, the input
 // waits.
@@ -18,29 +23,70 @@ shared port Inbox = queue.Queue<News> { handle }
 
 fn inbox(take request: queue.Request<News>) -> queue.Response<News> { Inbox.handle(request) }
 
-// Works until standard input has ended.
-pub fn run(folder: Path, options: Options) -> Summary {
+// The payouts that have been saved and are to be sent. It has no limit, so that the books never
+// wait for the service.
+shared port Outbox = queue.Queue<Payout> { handle }
+
+fn outbox(take request: queue.Request<Payout>) -> queue.Response<Payout> { Outbox.handle(request) }
+
+// Works until standard input has ended, and the payouts are settled or its patience runs out.
+pub fn run(folder: Path, payer: Service, options: Options) -> Summary {
   var (file, books) = journal.open(folder)
-  var desk = Clerk(take books.ledger)
-  with Inbox = queue.Queue<News>.new(batch_size) {
-    _ = tasks.all(() => keep_books(edit desk, edit file), () => take_input(options.round_every))
+  var desk = Clerk(take books.ledger, options.terms)
+  books_id = take books.id
+  with Inbox = queue.Queue<News>.new(batch_size),
+      Outbox = queue.Queue<Payout>.new(system.no_limit),
+      Calls = semaphore.Semaphore.new(options.max_calls) {
+    _ = tasks.all(
+      () => tasks.cancel_when(
+        () => keep_books(edit desk, edit file, options.patience),
+        () => send_payouts(payer, books_id),
+      ),
+      () => take_input(options.round_every),
+    )
   }
 
-  Summary { refused_lines: desk.refused_lines }
+  Summary { refused_lines: desk.refused_lines, under_way: desk.under_way }
 }
 
-fn keep_books(edit desk: Clerk, edit file: Journal) {
-  while not desk.has_input_ended {
-    :ok(all_news) = queue.pop_many(inbox, batch_size) else return
-    for news in all_news { desk.handle(news) }
+fn keep_books(edit desk: Clerk, edit file: Journal, patience: Duration) {
+  loop {
     carry_out(desk.take_batch(), edit file)
+    if desk.is_finished() { return }
+
+    limit = if desk.has_input_ended { patience } else { forever }
+    :ok(all_news) = tasks.limit_waits(limit, () => queue.pop_many(inbox, batch_size)) else return
+    now = Clock.now()
+    for news in all_news { desk.handle(news, now) }
   }
 }
 
 // If the save fails, the books in memory are ahead of the disk, so the failure has to end the run.
-fn carry_out(batch: Batch, edit file: Journal) {
+fn carry_out(take batch: Batch, edit file: Journal) {
   if not batch.entries.is_empty() { file.append(batch.entries) }
+  for payout in take batch.payouts { _ = queue.put(outbox, payout) }
+  for settlement in batch.settled {
+    payout: LogLine = "payout {settlement.number} to {settlement.project}"
+    match settlement.outcome {
+      :paid(reference) => Log.line("{payout} was paid: {reference}")
+      :refused(reason) => Log.line("{payout} was refused: {reason}")
+    }
+  }
+
   if not batch.answers.is_empty() { io.write_stdout(batch.answers) }
+}
+
+// Each payout has a task of its own, so none waits for another's retries.
+fn send_payouts(payer: Service, books_id: Str) {
+  tasks.workers(
+    max_tasks: tasks.unlimited,
+    () => queue.pop(outbox),
+    payout => {
+      outcome = payer.send(books_id, payout) else return
+      settlement = Settlement { project: payout.project, number: payout.number, outcome }
+      _ = queue.put(inbox, :settled(settlement))
+    },
+  )
 }
 
 fn take_input(round_every: Duration) {
