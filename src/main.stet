@@ -1,6 +1,7 @@
 // upstream init BOOKS
 // upstream run BOOKS --fee AMOUNT < RECORDS
 // upstream status BOOKS
+// upstream statements BOOKS PROJECT
 //
 // PAYOUTS_URL says where the payout service is, and PAYOUTS_TOKEN is its token.
 import cli
@@ -17,9 +18,10 @@ import ./worker
 
 // Divides gifts among projects and the projects that they support, and pays them out.
 type Command =
-  | init(books: cli.File)      // start new books in a folder
-  | run(books: cli.File, Run)  // take in records from standard input, and pay out
-  | status(books: cli.File)    // show where every cent is
+  | init(books: cli.File)                       // start new books in a folder
+  | run(books: cli.File, Run)                   // take in records from standard input, and pay out
+  | status(books: cli.File)                     // show where every cent is
+  | statements(books: cli.File, project: Text)  // show where a project's payouts came from
 
 Command is cli.Cli
 
@@ -68,11 +70,20 @@ fn run(books: Path, given: Run) -> u8 {
   exit_code
 }
 
+fn print_statements(folder: Path, project: Str) -> u8 {
+  books = journal.read(folder)
+  account = books.ledger.accounts.get(project)
+    else return io.report(1, "upstream: the books have no account for {project}")
+  io.write_stdout(reports.statements(account))
+  0
+}
+
 fn carry_out(command: Command) -> u8 {
   match command {
     :init(books) => journal.create(books.path())
     :run(books, options) => return run(books.path(), options)
     :status(books) => io.write_stdout(reports.status(journal.read(books.path()).ledger))
+    :statements(books, project) => return print_statements(books.path(), project)
   }
 
   0

@@ -127,6 +127,8 @@ test "small gifts are combined until they justify the fee" {
     expect run_command(run_books, input: gift_line("g2", "app", 0.01))
       == CommandResult { stdout: "recorded g2\n", stderr: "payout 1 to app was paid: tr_1\n" }
     expect Peers.paid["bank"] == 12.25 and row("app") == "12.25 0.00 0.00 0.25"
+    expect run_command("statements books app").stdout.contains("gifts from Ann  12.50\n")
+    expect run_command("statements books ap").exit_code == 1
   })
 }
 

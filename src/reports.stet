@@ -1,7 +1,12 @@
 // The books as people read them.
+import printf
+import time
 import unicode
+import ./accounts { Account }
+import ./funds { Source }
 import ./ledger { Ledger }
 import ./money
+import ./payouts { Outcome, Payout }
 import ./totals { Totals }
 
 pub fn status(books: Ledger) -> Text {
@@ -29,4 +34,42 @@ fn totals_row(label: Str, sums: Totals) -> List<Text> {
   }
 
   row
+}
+
+// A statement for each of the project's payouts, oldest first.
+pub fn statements(account: Account) -> Text {
+  var all = account.history.map(settled => statement(settled.payout, settled.outcome))
+  if account.sending is some(payout) { all.push(statement(payout, none)) }
+  if all.is_empty() { "No payouts yet.\n" } else { all.join("\n") }
+}
+
+fn statement(payout: Payout, outcome: Outcome?) -> Text {
+  var rows = List<List<Text>>()
+  for source, amount in payout.funds.by_source { rows.push([describe(source), money.text(amount)]) }
+  rows.push(["fee", "{-payout.terms.fee}"])
+  if payout.leftover() > 0 {
+    rows.push(["carried forward", money.text(-payout.leftover())])
+  }
+
+  rows.push(["payout", "{payout.amount}"])
+
+  state = match outcome {
+    none => "Being paid"
+    some(:paid(reference)) => "Paid, with reference {reference}"
+    some(:refused(reason)) => "Refused, so the money and the fee went back to waiting: {reason}"
+  }
+
+  heading = "Payout {payout.number} to {payout.project} at {payout.destination}, "
+    + "opened {time.date(payout.opened_at)}"
+  "{printf.replace_control_chars(heading)}\n{printf.replace_control_chars(state)}\n"
+    + unicode.format_table(rows, [:left, :right])
+}
+
+fn describe(source: Source) -> Text {
+  match source {
+    :donor(name) => "gifts from {name}"
+    :anonymous => "anonymous gifts"
+    :project(name) => "passed on by {name}"
+    :carried_over => "left from the last payout"
+  }
 }

@@ -44,3 +44,41 @@ test "the status says where every cent is" {
 
     """
 }
+
+test "a statement lists the sources, and a donor's name can't control the terminal" {
+  expect statements(sample_books().accounts["curl"]) == """
+    Payout 1 to curl at bank, opened 1970-01-01
+    Being paid
+    anonymous gifts      2.00
+    gifts from Bo�[2J    3.00
+    passed on by app   30.805
+    fee                 -0.25
+    carried forward    -0.005
+    payout              35.55
+
+    """
+}
+
+test "each statement picks up where the last one stopped" {
+  var books = sample_books()
+  books.take_in(`{"type":"gift","id":"g5","project":"app","amount":94,"donor":"Cy"}`)
+  books.apply(:spread)
+  books.pay("app", :refused("account closed"))
+  expect statements(books.accounts["app"]) == """
+    Payout 1 to app at bank, opened 1970-01-01
+    Paid, with reference tr_1
+    gifts from Ann   49.995
+    fee               -0.25
+    carried forward  -0.005
+    payout            49.74
+
+    Payout 2 to app at bank, opened 1970-01-01
+    Refused, so the money and the fee went back to waiting: account closed
+    left from the last payout  0.005
+    anonymous gifts            3.465
+    gifts from Cy              46.53
+    fee                        -0.25
+    payout                     49.75
+
+    """
+}
