@@ -1,8 +1,9 @@
 // These tests run the real main on a simulated machine.
 import json
+import tasks
 import server/scenarios {
-  CommandResult, FakeResponse, PeerRequest, Peers, becomes_true, peer_address, run_command,
-  set_peer, start_command, wait,
+  CommandResult, FakeResponse, PeerRequest, Peers, becomes_true, peer_address, read_file,
+  run_command, set_disk_fault, set_peer, start_command, wait, write_file,
 }
 import ./money { Cash }
 import ./samples { choice_line, details_line, gift_line }
@@ -190,5 +191,96 @@ test "a slow service gets several calls at once, up to the limit" {
     wait(45s)
     expect row("in all") == "59.25 60.00 0.00 0.75"
     expect process.wait_for_exit(20s) == 0
+  })
+}
+
+// ## Failures
+
+// Of 120.00 given, app ends up with 70.00 and zlib with 50.00. The last choice comes too late to
+// move any of it.
+fn feed() -> Text {
+  choice_line("c1", "app", [("zlib", 30)])
+    + payable("app", "bank-a", 100)
+    + payable("zlib", "bank-z", 20)
+    + choice_line("c2", "app", [("zlib", 100)])
+}
+
+// Sends the whole feed again, as someone would after a failure, and checks that the service and the
+// books agree that each project was paid once.
+fn finish_and_check() {
+  expect run_command(run_books, input: feed()).exit_code == 0
+  expect Peers.paid["bank-a"] == 69.75 and Peers.paid["bank-z"] == 49.75
+  expect row("in all") == "119.50 0.00 0.00 0.50"
+}
+
+test "whatever fails, each project is paid once" {
+  with_books(() => {
+    first = simulate(() => run_command("{run_books} --patience 1m", input: feed()))
+
+    // A gift that was acknowledged is never lost.
+    if first.stdout.contains("recorded g-zlib") {
+      expect run_command("status books").stdout.starts_with("Received 120.00\n")
+    }
+
+    finish_and_check()
+  })
+}
+
+// The new gift would change the payout's amount if the books had forgotten opening it.
+test "whatever fails, a payout that the service has seen is in the books" {
+  with_books(() => {
+    input = payable("app", "bank", 20)
+    _ = simulate(() => run_command("{run_books} --patience 1m", input: input))
+    expect run_command(run_books, input: input + gift_line("g2", "app", 30)).exit_code == 0
+
+    fees: Cash = Cash(0.25) * Peers.bodies.size
+    expect Peers.paid["bank"] + fees == 50 and row("app") == "{50 - fees} 0.00 0.00 {fees}"
+  })
+}
+
+test "workers that start together, with a flaky service, pay each project once" {
+  with_books(() => {
+    set_peer("service", :flaky(50))
+    _ = simulate(only: [], () => tasks.map_index(3, _ => run_command(run_books, input: feed())))
+    set_peer("service", :ok)
+    finish_and_check()
+  })
+}
+
+test "a payout that's cut off by a kill goes to its first destination, once" {
+  with_books(() => {
+    set_peer("service", :slow(20s))
+    process = start_command(run_books, piped_input: feed().bytes)
+    wait(10s)
+    process.signal(:kill)
+    wait(1m)
+    expect Peers.paid.size == 2 and row("in all") == "0.00 120.00 0.00 0.00"
+
+    expect run_command(run_books, input: details_line("d2", "app", "new-bank")).exit_code == 0
+    expect not Peers.paid.has("new-bank")
+    finish_and_check()
+  })
+}
+
+test "books that are restored from a backup and fed again don't repeat a payout" {
+  with_books(() => {
+    backup = read_file("books/journal") else panic("init has made it")
+    finish_and_check()
+    write_file("books/journal", backup)
+    finish_and_check()
+  })
+}
+
+test "nothing is acknowledged or sent once the disk fails" {
+  with_books(() => {
+    process = start_command(run_books)
+    wait(1s)
+    set_disk_fault(each(:full, :error))
+    process.type_text(feed())
+    process.close_input()
+    expect process.wait_for_exit(1m) == 2 and process.stdout() == "" and Peers.bodies.is_empty()
+
+    set_disk_fault(:ok)
+    finish_and_check()
   })
 }

@@ -63,6 +63,11 @@ fn keep_books(edit desk: Clerk, edit file: Journal, patience: Duration) {
 
 // If the save fails, the books in memory are ahead of the disk, so the failure has to end the run.
 fn carry_out(take batch: Batch, edit file: Journal) {
+  // Nothing is sent or acknowledged until the batch's entries are on the disk.
+  spec is_empty = (old batch).entries.is_empty()
+  claim before queue.put<Payout>(_, _) { is_empty or Journal.append returned _ }
+  claim before io.write_stdout(_) { is_empty or Journal.append returned _ }
+
   if not batch.entries.is_empty() { file.append(batch.entries) }
   for payout in take batch.payouts { _ = queue.put(outbox, payout) }
   for settlement in batch.settled {
