@@ -1,4 +1,5 @@
 // One project's money, from when it's credited until it's paid.
+import bytes { Bytes }
 import ./funds { Funds }
 import ./money { Cash, Money }
 import ./payouts { Outcome, Payout, Terms }
@@ -26,6 +27,8 @@ pub type Account {
 
   // Once it's opened, a payout stays as it is until it's settled, and then it stays in the history.
   claim every method { keeps_payouts(old self, self) }
+
+pub Account is Bytes
 
 pub spec fn spent(settled: Settled) -> Int {
   payout = settled.payout

@@ -1,4 +1,5 @@
 // Money that remembers where it came from.
+import bytes { Bytes }
 import json { Json }
 import ./money { Money }
 import ./records { Name }
@@ -10,6 +11,8 @@ pub Source is Json
 pub type Funds { pub readonly total: Money, pub readonly by_source: Map<Source, Money> }
   claim @total == @by_source.values().sum()
   claim @total >= 0 and every _, amount in @by_source { amount > 0 }
+
+pub Funds is Bytes
 
 pub fn Funds.new() -> Funds { Funds { total: 0, by_source: Map() } }
 

@@ -5,6 +5,7 @@ import crc
 import io
 import json { Json }
 import uuid
+import ./checkpoint { Checkpoint, Prefix }
 import ./ledger { Entry, Ledger }
 
 // `id` keeps these books' payouts apart from others' at the same service.
@@ -27,7 +28,10 @@ pub Problem is Shown {
 }
 
 // The right to add to the books, which only one worker has at a time.
-pub type Journal { lock: io.Lock, file: io.Appender, line_count: Int }
+pub type Journal { folder: Path, lock: io.Lock, file: io.Appender, progress: Progress }
+
+// The journal's whole lines, and how many of them the checkpoint covers.
+data Progress { lines: Prefix, in_checkpoint: Int }
 
 fn path_in(folder: Path) -> Path { "{folder}/journal" }
 
@@ -36,7 +40,7 @@ pub fn create(folder: Path) {
   header = Header { id: "{uuid.v4(Random.bytes(16))}" }
   io.save_new(
     path_in(folder),
-    frame(1, json.encode(header)),
+    frame(1, json.encode(header)) + "\n",
   ) catch io.Error { reason: :exists, .. } {
     fail Problem.already_exists
   }
@@ -54,59 +58,73 @@ pub fn open(folder: Path) -> (Journal, Books) {
   if not io.exists(path_in(folder)) { fail Problem.no_books }
   lock = io.lock("{folder}/", 0s) catch io.Error { reason: :busy, .. } { fail Problem.in_use }
 
-  var replayed: (Books, Int)? = none
+  var replayed: (Books, Progress)? = none
   io.save_with(path_in(folder), add => {
     replayed = replay(folder, line => add(concat([line, "\n"])))
   })
 
-  (books, line_count) = replayed else panic("the save has called its closure")
-  (Journal { lock, file: io.open_appender(path_in(folder)), line_count }, books)
+  (books, progress) = take replayed else panic("the save has called its closure")
+  (Journal { folder, lock, file: io.open_appender(path_in(folder)), progress }, books)
 }
 
 // The entries are on the disk when this returns.
 pub fn Journal.append(edit self, entries: [Entry]) {
   claim if succeeds { io.Appender.sync returned _ }
 
-  @file.add(frame(@line_count + 1, json.encode(entries)))
+  line = frame(@progress.lines.line_count + 1, json.encode(entries))
+  @file.add(line + "\n")
   @file.sync()
-  @line_count += 1
+  @progress.lines.add_line(line)
 }
 
-// Passes each whole line to `on_line`, and returns the books and the number of those lines.
-fn replay<E>(folder: Path, on_line: fn([u8]) fails E) -> (Books, Int) {
-  var reader = io.reader(path_in(folder)) catch io.Error { reason: :missing, .. } {
-    fail Problem.no_books
-  }
+// `books` has to be the result of exactly the entries that are in the journal.
+pub fn Journal.save_checkpoint(edit self, books: Ledger) {
+  if @progress.in_checkpoint == @progress.lines.line_count { return }
+  checkpoint.save(@folder, Checkpoint { covers: @progress.lines, ledger: books })
+  @progress.in_checkpoint = @progress.lines.line_count
+}
+
+// Passes each whole line to `on_line`.
+fn replay<E>(folder: Path, on_line: fn([u8]) fails E) -> (Books, Progress) {
+  if not io.exists(path_in(folder)) { fail Problem.no_books }
+
+  // The checkpoint is read first, so that a running worker can't get it ahead of the reader.
+  start = checkpoint.load(folder, path_in(folder))
+    else Checkpoint { covers: Prefix { line_count: 1 }, ledger: Ledger() }
+  var Checkpoint { covers, ledger: books } = take start
+  var reader = io.reader(path_in(folder)), lines = Prefix {}
 
   first = reader.read_until('\n') else []
   header = parse_line<Header>(1, first) else fail Problem.damaged(1)
   on_line(first)
+  lines.add_line(first)
 
-  var books = Books { id: header.id, ledger: Ledger() }, line_count = 1
   loop {
-    start = reader.position()
     line = reader.read_until('\n') else break
-    entries = parse_line<List<Entry>>(line_count + 1, line) else {
-      // A crash leaves a last line that has no end, or has zeros where a page wasn't written.
-      is_torn = reader.position() == start + line.size or (line.has(0) and reader.fill(1) == 0)
-      if is_torn { break }
-      fail Problem.damaged(line_count + 1)
-    }
+    number = lines.line_count + 1
+    if number > covers.line_count {
+      entries = parse_line<List<Entry>>(number, line) else {
+        // A crash leaves a last line that has no end, or has zeros where a page wasn't written.
+        has_end = reader.position() > lines.size + line.size
+        if not has_end or (line.has(0) and reader.fill(1) == 0) { break }
+        fail Problem.damaged(number)
+      }
 
-    for entry in entries {
-      books.ledger.apply(entry) catch _ { fail Problem.damaged(line_count + 1) }
+      for entry in entries {
+        books.apply(entry) catch _ { fail Problem.damaged(number) }
+      }
     }
 
     on_line(line)
-    line_count += 1
+    lines.add_line(line)
   }
 
-  (books, line_count)
+  (Books { id: header.id, ledger: books }, Progress { lines, in_checkpoint: covers.line_count })
 }
 
 fn frame(number: Int, value: Str) -> Text {
   body = "{number} {value}"
-  "{checksum(body)} {body}\n"
+  "{checksum(body)} {body}"
 }
 
 fn parse_line<T: Json + Owned>(number: Int, line: [u8]) -> T? {

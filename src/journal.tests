@@ -64,3 +64,53 @@ test "a line that's changed, lost or repeated stops the worker, which leaves the
   expect open("books") fails Problem.damaged(line)
   expect io.read_text("books/journal") == whole[0] + rest
 }
+
+// ## Checkpoints
+
+fn make_checkpoint() {
+  var (journal, books) = open("books")
+  journal.save_checkpoint(books.ledger)
+}
+
+test "a checkpoint takes the place of the lines that it covers" {
+  create("books")
+  var (journal, _) = open("books")
+  journal.append([:record(:gift(gift_to("curl", 5)))])
+
+  // This one leaves the gift out, which shows whether it's used.
+  journal.save_checkpoint(Ledger())
+  journal.append([:record(:gift(gift_to("curl", 7, id: "g2")))])
+  expect read("books").ledger.received == 7
+}
+
+test "the books are the same with a checkpoint as without" {
+  start_with_gifts()
+  make_checkpoint()
+  add_gifts(["g3"])
+  with_one = read("books").ledger
+  io.remove("books/checkpoint")
+  expect read("books").ledger == with_one and with_one.received == 15
+}
+
+test "a damaged checkpoint is ignored" (position: u16, is_cut: Bool) {
+  start_with_gifts()
+  expected = read("books").ledger
+  make_checkpoint()
+  var contents = io.read("books/checkpoint")
+  at = Int(position) % contents.size
+  if is_cut { contents.truncate(at) } else { contents[at] ^= 1 }
+  io.save("books/checkpoint", contents)
+  expect read("books").ledger == expected
+}
+
+test "a checkpoint doesn't hide a journal that was restored or damaged" {
+  start_with_gifts()
+  make_checkpoint()
+  whole = lines()
+  io.save("books/journal", whole[0] + whole[1])
+  add_gifts(["g3"])
+  expect read("books").ledger.records.keys() == ["g1", "g3"]
+
+  io.save("books/journal", whole[0] + whole[1].replace("curl", "wget") + whole[2])
+  expect read("books") fails Problem.damaged(2)
+}

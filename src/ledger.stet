@@ -1,4 +1,5 @@
 // The books in memory. They change only by entries, which the journal saves and replays.
+import bytes { Bytes }
 import json { Json }
 import ./accounts { Account }
 import ./money { Amount, Cash }
@@ -37,6 +38,8 @@ pub type Ledger {
 
   // The percentages never change under a gift that's still to be spread.
   claim every method { identical(@splits, old @splits) or @arrived.is_empty() }
+
+pub Ledger is Bytes
 
 spec fn cents_given(record: Record) -> Int {
   if record is :gift(gift) { gift.amount.units } else { 0 }

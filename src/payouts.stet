@@ -1,4 +1,5 @@
 // A payout, and when one is worth making.
+import bytes { Bytes }
 import json { Json }
 import ./funds { Funds }
 import ./money { Amount, Cash, Money }
@@ -38,6 +39,8 @@ pub type Payout {
   // The fee never takes more of the project's money than the terms allow.
   claim @terms.fee.units * 100_00
     <= (@amount.units + @terms.fee.units) * @terms.max_fee_percent.units
+
+pub Payout is Bytes
 
 // Returns none if the funds aren't worth the fee.
 pub fn Payout.of(

@@ -1,4 +1,5 @@
 // How one project divides the money that reaches it.
+import bytes { Bytes }
 import ./money { Money, Percent }
 import ./records { Name, Shares }
 
@@ -10,6 +11,8 @@ pub type Split {
 }
   claim @weights.size == @recipients.size and every weight in @weights { weight > 0 }
   claim @total.units == @weights.sum() and 0 < @total <= 100
+
+pub Split is Bytes
 
 // Returns none if the project keeps everything. Recipients are sorted, so that rounding doesn't
 // depend on the order in which they were written.

@@ -19,6 +19,8 @@ pub data Summary { refused_lines: Int, under_way: Int }
 // waits.
 const batch_size = 4096
 
+const checkpoint_every = 1h
+
 shared port Inbox = queue.Queue<News> { handle }
 
 fn inbox(take request: queue.Request<News>) -> queue.Response<News> { Inbox.handle(request) }
@@ -50,15 +52,27 @@ pub fn run(folder: Path, payer: Service, options: Options) -> Summary {
 }
 
 fn keep_books(edit desk: Clerk, edit file: Journal, patience: Duration) {
+  var checkpoint_due = Clock.monotonic()
   loop {
     carry_out(desk.take_batch(), edit file)
-    if desk.is_finished() { return }
+    if desk.is_finished() { break }
+    if Clock.monotonic() >= checkpoint_due {
+      save_checkpoint(desk, edit file)
+      checkpoint_due = Clock.monotonic() + checkpoint_every
+    }
 
     limit = if desk.has_input_ended { patience } else { forever }
-    :ok(all_news) = tasks.limit_waits(limit, () => queue.pop_many(inbox, batch_size)) else return
+    :ok(all_news) = tasks.limit_waits(limit, () => queue.pop_many(inbox, batch_size)) else break
     now = Clock.now()
     for news in all_news { desk.handle(news, now) }
   }
+
+  if not tasks.is_canceled() { save_checkpoint(desk, edit file) }
+}
+
+// The books are safe without it, so a failure doesn't stop the work.
+fn save_checkpoint(desk: Clerk, edit file: Journal) {
+  file.save_checkpoint(desk.books) catch e { Log.line("the checkpoint wasn't saved: {e}") }
 }
 
 // If the save fails, the books in memory are ahead of the disk, so the failure has to end the run.
