@@ -2,6 +2,7 @@
 import bytes { Bytes }
 import json { Json }
 import ./accounts { Account }
+import ./funds { Funds }
 import ./money { Amount, Cash }
 import ./payouts { Outcome, Terms }
 import ./records { Gift, Name, Record }
@@ -49,6 +50,22 @@ spec fn credited(accounts: Map<Name, Account>) -> Int {
   accounts.values().sum(account => account.credited.units)
 }
 
+// Each project has been credited with its amount in `credits`, and with nothing else.
+spec fn is_credited(
+  was: Map<Name, Account>,
+  now: Map<Name, Account>,
+  credits: Map<Name, Funds>,
+) -> Bool {
+  every project: Name {
+    credited_to(now, project)
+      == credited_to(was, project) + (credits.get(project)?.total.units else 0)
+  }
+}
+
+spec fn credited_to(accounts: Map<Name, Account>, project: Name) -> Int {
+  accounts.get(project)?.credited.units else 0
+}
+
 pub fn Ledger.new() -> Ledger { Ledger {} }
 
 pub fn Ledger.apply(edit self, entry: Entry) fails Refusal {
@@ -66,6 +83,12 @@ fn Ledger.record(edit self, record: Record) fails Refusal {
   claim if fails { identical(self, old self) }
   claim if (old @records).has(record.id()) { fails }
   claim if succeeds { @records.get(record.id()) == record }
+
+  // When a choice is recorded, the gifts before it are spread by the percentages that they found.
+  claim if succeeds and record is :choice(_) {
+    @arrived.is_empty()
+      and is_credited(old @accounts, @accounts, spreading.spread(old @arrived, old @splits))
+  }
 
   if @records.get(record.id()) is some(earlier) {
     fail if earlier == record { Refusal.repeated } else { Refusal.id_taken }
@@ -93,15 +116,20 @@ fn Ledger.record(edit self, record: Record) fails Refusal {
 
 fn Ledger.spread(edit self) {
   claim @arrived.is_empty()
+  claim is_credited(old @accounts, @accounts, spreading.spread(old @arrived, old @splits))
   claim identical(self, Ledger { ..old self, arrived: @arrived, accounts: @accounts })
 
-  if @arrived.is_empty() { return }
-  credits = spreading.spread(@arrived, @splits).entry_list()
-  for at, credit in credits {
-    invariant credited(@accounts)
-      == credited(old @accounts) + credits[..at].sum(each => each.value.total.units)
+  credits = spreading.spread(@arrived, @splits)
+  for project, funds in credits {
+    invariant credited(@accounts) + _rest.entry_list().sum(each => each.value.total.units)
+      == credited(old @accounts) + given(@arrived)
+    invariant every name: Name {
+      credited_to(@accounts, name)
+        == credited_to(old @accounts, name)
+          + (if _rest.has(name) { 0 } else { credits.get(name)?.total.units else 0 })
+    }
 
-    @accounts.get_or_insert_by(credit.key, Account.new).credit(credit.value)
+    @accounts.get_or_insert_by(project, Account.new).credit(funds)
   }
 
   @arrived.clear()

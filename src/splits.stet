@@ -18,6 +18,11 @@ pub Split is Bytes
 // depend on the order in which they were written.
 pub fn Split.of(shares: Shares) -> Split? {
   claim (result is none) == shares.is_empty()
+  claim if result is some(split) {
+    split.recipients.size == shares.size and every at, recipient in split.recipients {
+      shares.get(recipient)?.units == split.weights[at]
+    }
+  }
 
   if shares.is_empty() { return none }
   entries = shares.entry_list().sorted_by(entry => entry.key)

@@ -22,6 +22,8 @@ pub fn spread(gifts: [Gift], splits: Splits, hops: Int = max_hops) -> Map<Name, 
   claim result.values().sum(funds => funds.total.units) == given(gifts)
   claim terminates
 
+  if gifts.is_empty() { return Map() }  // A run of choices needn't search for loops each time.
+
   var flow = Flow { in_closed_loop: loops.closed(splits) }
   for at, gift in gifts {
     invariant flow.total() == given(gifts[..at])
