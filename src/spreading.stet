@@ -5,7 +5,8 @@ import ./money { Money }
 import ./records { Gift, Name }
 import ./splits { Split }
 
-// Less than this is a remainder, which stays with the project that it has reached.
+// A project with less than this to pass on holds it as a remainder, until more joins it. At the
+// end, each remainder goes one last hop, and stays there.
 const smallest_passed: Money = 0.0001
 
 // A loop that hardly leaks could take longer to drain than anyone would wait. So whatever is still
@@ -36,25 +37,31 @@ pub fn spread(gifts: [Gift], splits: Splits, hops: Int = max_hops) -> Map<Name, 
     invariant flow.total() == given(gifts)
 
     if flow.leaving.is_empty() { break }
-    flow.hop(splits, onward: splits)
+    flow.hop(splits)
   }
 
-  flow.hop(splits, onward: Map())
+  flow.pass_all(replace(edit flow.leaving, Map()), splits, onward: Map())
+  flow.pass_all(replace(edit flow.remainders, Map()), splits, onward: Map())
   flow.kept
 }
 
 // The gifts' total, in Money's units.
 pub spec fn given(gifts: [Gift]) -> Int { gifts.sum(gift => gift.amount.units * 10_000) }
 
-// `leaving` has what each project is about to pass on, combined from all of its sources.
+// What each project is to pass on, combined from all of its sources.
+type Pots = Map<Name, Money>
+
+spec fn in_pots(pots: Pots) -> Int { pots.values().sum(amount => amount.units) }
+
 type Flow {
   in_closed_loop: Set<Name>,
   kept: Map<Name, Funds> = Map(),
-  leaving: Map<Name, Money> = Map(),
+  leaving: Pots = Map(),
+  remainders: Pots = Map(),
 }
 
 spec fn Flow.total(self) -> Int {
-  @kept.values().sum(funds => funds.total.units) + @leaving.values().sum(amount => amount.units)
+  @kept.values().sum(funds => funds.total.units) + in_pots(@leaving) + in_pots(@remainders)
 }
 
 fn Flow.receive(edit self, project: Name, source: Source, amount: Money, split: read Split?) {
@@ -62,7 +69,8 @@ fn Flow.receive(edit self, project: Name, source: Source, amount: Money, split: 
   claim @total() == (old self).total() + amount.units
   claim if split is none { identical(@leaving, old @leaving) }
 
-  passed = if split is some(chosen) and not @stops_at(project, amount) {
+  // Money that entered a closed loop would circulate forever, so the first member keeps it.
+  passed = if split is some(chosen) and not @in_closed_loop.has(project) {
     chosen.passed_on(amount)
   } else {
     0
@@ -74,23 +82,34 @@ fn Flow.receive(edit self, project: Name, source: Source, amount: Money, split: 
   }
 }
 
-// Money that entered a closed loop would circulate forever, so the first member keeps it.
-fn Flow.stops_at(self, project: Name, amount: Money) -> Bool {
-  amount < smallest_passed or @in_closed_loop.has(project)
+fn Flow.hop(edit self, splits: Splits) {
+  claim @total() == (old self).total()
+
+  var ready = Pots()
+  pots = replace(edit @leaving, Map())
+  for project, amount in pots {
+    invariant @total() + in_pots(ready) + _rest.entry_list().sum(each => each.value.units)
+      == (old self).total()
+
+    combined = amount + (@remainders.swap_remove(project) else 0)
+    edit place = if combined < smallest_passed { @remainders } else { ready }
+    place.get_or_insert(project, 0) += combined
+  }
+
+  @pass_all(ready, splits, onward: splits)
 }
 
-// Moves all that's leaving to its recipients, who pass it on as `onward` says.
-fn Flow.hop(edit self, splits: Splits, onward: Splits) {
-  claim @total() == (old self).total()
-  claim if onward.is_empty() { @leaving.is_empty() }
+// Moves each pot to its project's recipients, who pass it on as `onward` says.
+fn Flow.pass_all(edit self, pots: Pots, splits: Splits, onward: Splits) {
+  claim @total() == (old self).total() + in_pots(pots)
+  claim if onward.is_empty() { identical(@leaving, old @leaving) }
 
-  departures = replace(edit @leaving, Map()).entry_list()
-  for at, departure in departures {
-    invariant @total() + departures[at..].sum(each => each.value.units) == (old self).total()
-    invariant if onward.is_empty() { @leaving.is_empty() }
+  for project, amount in pots {
+    invariant @total() + _rest.entry_list().sum(each => each.value.units)
+      == (old self).total() + in_pots(pots)
 
-    split = splits.get(departure.key) else panic("only a project with a Split passes money on")
-    @pass_on(departure.key, departure.value, split, onward)
+    split = splits.get(project) else panic("only a project with a Split passes money on")
+    @pass_on(project, amount, split, onward)
   }
 }
 

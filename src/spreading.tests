@@ -58,6 +58,21 @@ test "a loop in which nobody keeps anything still drains if it has a way out" {
   expect spread([gift_to("a", 5)], edges)["out"].total > 4.9998
 }
 
+test "a thin stream in a slow loop isn't taken for a remainder each time round" {
+  edges = splits_of([
+    ("a", "b", 75),
+    ("a", "d", 25),
+    ("b", "a", 50),
+    ("b", "b", 50),
+    ("c", "a", 25),
+    ("c", "b", 25),
+    ("d", "a", 25),
+    ("d", "b", 50),
+    ("d", "c", 25),
+  ])
+  expect spread([gift_to("a", 1)], edges)["c"].total > 0.9996
+}
+
 test "a loop that would take almost forever to drain is stopped" {
   // Money only gets out by taking the 0.01% path three times in a row.
   edges = splits_of([
@@ -112,7 +127,7 @@ fn model(quarters: [[Int; 4]; 4], gifts: [(Place, Dollars)]) -> [F64; 4] {
   kept
 }
 
-test "every project ends within a cent of its exact amount" (
+test "every project ends within a tenth of a cent of its exact amount" (
   choices: List<(Place, Place, Quarters)>,
   gifts: List<(Place, Dollars)>,
 ) {
@@ -127,6 +142,6 @@ test "every project ends within a cent of its exact amount" (
   given_gifts = gifts.map(((place, dollars)) => gift_to(names[place], money.Cash(dollars)))
   kept = spread(given_gifts, splits_of(edges))
   for place, exact in model(quarters, gifts) {
-    expect (F64(kept.get(names[place])?.total else 0) - exact).abs() < 0.01
+    expect (F64(kept.get(names[place])?.total else 0) - exact).abs() < 0.001
   }
 }
