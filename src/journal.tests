@@ -114,3 +114,16 @@ test "a checkpoint doesn't hide a journal that was restored or damaged" {
   io.save("books/journal", whole[0] + whole[1].replace("curl", "wget") + whole[2])
   expect read("books") fails Problem.damaged(2)
 }
+
+// ## Earlier releases
+
+const first_release: [u8] = embed "../test/first-release.journal"
+
+// If this fails, a change to the format or to the arithmetic would rewrite people's books.
+test "a journal from the first release replays to the same amounts" {
+  io.make_folders("books")
+  io.save("books/journal", first_release)
+  accounts = read("books").ledger.accounts
+  expect accounts["app"].waiting.total == 0.009802 and accounts["zlib"].waiting.total == 15.545915
+  expect accounts["curl"].history[0].payout.funds.from(:project("app")) == 17.214283
+}
