@@ -43,7 +43,7 @@ Run is cli.Cli {
 }
 
 type Period = Duration where it > 0s
-type CallCount = Size where it >= 1
+type CallCount = Int where 1 <= it <= 65_535  // Each call takes a local port.
 
 fn run(books: Path, given: Run) -> u8 {
   options = worker.Options {
