@@ -26,3 +26,36 @@
 5. A payout is only made when the amount justifies the fee.
 6. A project that can't be paid keeps its money, and holds up nobody else.
 7. Every payout has a statement of where its money came from, and the statement adds up.
+
+The journal is replayed through the spreading code. So a change to its arithmetic needs a new kind of
+entry, or it would change the amounts in books that already exist.
+
+## Other rules
+
+- There's one currency, which isn't named. One set of books can receive 9 trillion in all.
+- Ids and project names are 1 to 200 printable ASCII characters with no spaces, and case matters. All
+  three kinds of record share one set of ids.
+- Projects aren't registered. Money for a name that nobody has given details for just waits.
+- A record with an unknown field is refused, and blank lines are skipped.
+- A refused line doesn't stop the ones after it. So after a refused choice, gifts go on following the
+  earlier one.
+- A choice with empty `passes` keeps everything. A project may name itself.
+- Details with a null or missing destination withdraw the earlier ones.
+- A remainder is less than a hundredth of a cent that a project still has to pass on when spreading
+  ends. It goes one last hop, and the recipients keep it.
+- A payout takes all of a project's whole cents. The fraction is carried into its next statement.
+- A project has one payout under way at most. When that settles, the next is opened at once if it's
+  due.
+- "Being paid" includes the payout's fee, which is listed as a fee only once the payout is made.
+- A payout that's under way keeps its destination and its fee, even if new details or options come.
+- A refused payout costs no fee. Its money waits until the project sends details again, unless it has
+  sent different ones in the meantime.
+- Retries start after about a second and slow to one in five minutes. A Retry-After is obeyed for up
+  to an hour.
+- A statement adds up each donor's gifts, by name, and shows the part that the project kept. Those
+  names are sent to the payout service.
+- If lines were refused and payouts are left too, the exit code is 1.
+- Only `init` makes books, so a mistyped folder can't lead to a feed being paid again. Only one worker
+  uses them at a time, and only their owner can read them.
+- A last line of the journal that a crash cut short is dropped, since nothing in it was acknowledged
+  or sent. Any other damage stops every command, and the file is left as it is.
