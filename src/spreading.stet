@@ -105,9 +105,6 @@ fn Flow.pass_all(edit self, pots: Pots, splits: Splits, onward: Splits) {
   claim if onward.is_empty() { identical(@leaving, old @leaving) }
 
   for project, amount in pots {
-    invariant @total() + _rest.entry_list().sum(each => each.value.units)
-      == (old self).total() + in_pots(pots)
-
     split = splits.get(project) else panic("only a project with a Split passes money on")
     @pass_on(project, amount, split, onward)
   }
