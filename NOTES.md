@@ -15,6 +15,9 @@
   those projects' donors.
 - **What is the payout service?** The spec names none, so README.md defines a small HTTP one. "Never
   paid twice" relies on the service remembering each idempotency key for good.
+- **Who can give up on a payout?** Only the service, by refusing it. There's no command to cancel one,
+  since it may have been made. One that the service never answers for stays "being paid", as does one
+  that's opened again for another amount after the books are restored from an old backup.
 - **Who bears the fee?** The project that's paid. It's a flat amount for each payout.
 
 ## Rules that must always hold

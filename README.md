@@ -85,13 +85,14 @@ percentages, took 40 s and under 1 GB, and `status` then took under a second.
   the recorded gifts. No id is recorded twice.
 - Spreading always ends, and hands out exactly what was given, whatever loops there are.
 - Before a choice takes effect, the gifts that came before it are spread by the old percentages.
-- One project's division of an amount follows its percentages, to a millionth.
+- The part of an amount that one project passes on, and each recipient's part of that, are worked
+  out to within a millionth of what its percentages say.
 - An amount is found worthwhile exactly when it's more than the fee and the fee is within the limit,
   and no payout breaks that limit.
 - The sources in the statement that's sent add up to the payout, the fee and what's carried forward.
-- In the books, a payout never changes once it's opened, and none shares its project's number with
-  another.
-- A batch's entries are synced before its records are acknowledged or its payouts go to be sent.
+- A project's account never changes a payout once it's opened, or gives two the same number.
+- When a batch changes the books, the journal is synced before that batch is acknowledged or its
+  payouts go to be sent. That the journal gets the right entries is only tested.
 
 The proofs don't rule out a panic, and overflow is checked at run time.
 
