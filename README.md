@@ -73,7 +73,7 @@ answer whenever the key comes again, and reject a known key that has a different
 | 0 | Done. |
 | 1 | Some lines were refused, or `statements` doesn't know the project. |
 | 2 | It couldn't start or go on, as with a bad option, a full disk or a damaged journal. |
-| 3 | The input ended, and no payout settled for 10 minutes (`--patience`). The next run goes on with them. |
+| 3 | The input ended, every payout had a try, and then none settled for 10 minutes (`--patience`). The next run goes on with them. |
 
 In the folder, `journal` is the books, and `checkpoint` is a cache that may be deleted. The books
 are held in memory. A million gifts among 2,000 projects, with loops throughout and 1,000 changes of

@@ -8,6 +8,7 @@ pub type News =
   | record(line: Int, Record)
   | bad_line(line: Int, why: Text)
   | round  // It's time to spread the gifts that have arrived, and to pay what's due.
+  | first_try_failed(project: Name)
   | settled(Settlement)
   | input_ended
 
@@ -19,11 +20,14 @@ pub data Batch {
   settled: List<Settlement> = [],
 }
 
+// `untried` has the projects whose payouts are under way, and still on this run's first try or in
+// line for it.
 pub type Clerk {
   pub readonly books: Ledger,
   pub readonly refused_lines: Int = 0,
-  pub readonly has_input_ended: Bool = false,
   pub readonly under_way: Int,
+  has_input_ended: Bool = false,
+  untried: Set<Name>,
   terms: Terms,
   batch: Batch,
 }
@@ -35,16 +39,22 @@ pub fn Clerk.new(take books: Ledger, terms: Terms) -> Clerk {
     if account.sending is some(payout) { payouts.push(payout) }
   }
 
-  Clerk { books, under_way: payouts.size, terms, batch: Batch { payouts } }
+  untried = Set.of(payouts.map(payout => payout.project))
+  Clerk { books, under_way: payouts.size, untried, terms, batch: Batch { payouts } }
 }
 
 pub fn Clerk.is_finished(self) -> Bool { @has_input_ended and @under_way == 0 }
+
+// Every run sends payouts in the same order. So if it could stop before each had had a try, one
+// that's behind enough stuck ones would never be sent.
+pub fn Clerk.may_give_up(self) -> Bool { @has_input_ended and @untried.is_empty() }
 
 pub fn Clerk.handle(edit self, news: News, now: Moment) {
   match news {
     :record(line, record) => @take_record(line, record)
     :bad_line(line, why) => @refuse(line, why)
     :round => @run_round(now)
+    :first_try_failed(project) => _ = @untried.swap_remove(project)
     :settled(settlement) => @settle(settlement, now)
     :input_ended => {
       @has_input_ended = true
@@ -78,11 +88,13 @@ fn Clerk.pay_if_due(edit self, project: Name, now: Moment) {
   @enter_own(:open(@books.opening(project, @terms, now) else return))
   @batch.payouts.push(@books.accounts[project].sending else panic("it has just been opened"))
   @under_way += 1
+  @untried.add(project)
 }
 
 fn Clerk.settle(edit self, settlement: Settlement, now: Moment) {
   @enter_own(:settle(settlement))
   @under_way -= 1
+  _ = @untried.swap_remove(settlement.project)
   @batch.settled.push(settlement)
   @pay_if_due(settlement.project, now)  // It may have missed rounds while this one was under way.
 }

@@ -31,7 +31,7 @@ data Run {
   every: Period = 10m,                 // how often to spread gifts and pay what's due
   calls: CallCount = 8,                // how many calls to make to the service at once
   timeout: Period = 1m,                // how long to wait for each call
-  patience: Period = 10m,              // once the input ends, stop if nothing settles for this long
+  patience: Period = 10m,              // how long to go on retrying at the end, if nothing settles
 }
 
 Run is cli.Cli {

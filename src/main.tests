@@ -8,8 +8,9 @@ import server/scenarios {
 import ./money { Cash }
 import ./samples { choice_line, details_line, gift_line }
 
-// The payout service as README.md describes it. It refuses the destination "closed", and never
-// manages to answer for "stuck". `paid` is what each destination has really got.
+// The payout service as README.md describes it. It refuses the destination "closed", fails at once
+// for "stuck", and keeps a call for "hangs" waiting. `paid` is what each destination has really
+// got.
 shared type FakeService { bodies: Map<Text, Text> = Map(), paid: Map<Text, Cash> = Map() }
 
 FakeService is Peers {
@@ -22,6 +23,7 @@ FakeService is Peers {
 
     destination = request.text_at("destination")
     if destination == "stuck" { return FakeResponse { status: 500 } }
+    if destination == "hangs" { return FakeResponse { status: 500, delay_ms: 90_000 } }
     if destination == "closed" {
       return FakeResponse { body: `{"status":"refused","reason":"account closed"}` }
     }
@@ -160,6 +162,42 @@ test "a payout that's stuck holds up no other, and is left for the next run" {
     result = run_command("{run_books} --calls 1 --patience 10s", input: input)
     expect result.exit_code == 3 and result.stderr.ends_with("left for the next run: 1\n")
     expect row("app") == "0.00 20.00 0.00 0.00" and Peers.paid["bank"] == 29.75
+  })
+}
+
+// Projects whose calls get no answer in time.
+fn hanging(count: Int) -> Text {
+  List.filled_by(count, n => payable("p{n}", "hangs", 20)).join("")
+}
+
+// One try at each of the others takes 12 s, which is longer than the patience.
+test "a run doesn't give up on a payout that's in line behind calls that hang" {
+  with_books(() => {
+    input = hanging(96) + payable("zlib", "bank", 30)
+    result = run_command("{run_books} --timeout 1s --patience 10s", input: input)
+    expect result.exit_code == 3 and result.stderr.ends_with("left for the next run: 96\n")
+    expect Peers.paid["bank"] == 29.75
+  })
+}
+
+test "a payout that an earlier run left gets a try too, however long the line" {
+  with_books(() => {
+    impatient = "{run_books} --calls 1 --timeout 1s --patience 2s"
+    set_peer("service", :down)
+    expect run_command(impatient, input: hanging(5) + payable("zlib", "bank", 30)).exit_code == 3
+
+    set_peer("service", :ok)
+    expect run_command(impatient).stderr.ends_with("left for the next run: 5\n")
+    expect Peers.paid["bank"] == 29.75
+  })
+}
+
+test "a run ends when each payout has had a try, and its patience has run out after that" {
+  with_books(() => {
+    command = "{run_books} --calls 2 --timeout 5s --patience 7s"
+    process = start_command(command, piped_input: hanging(6).bytes)
+    expect process.wait_for_exit(21s) is none and Peers.bodies.size == 6
+    expect process.wait_for_exit(2s) == 3
   })
 }
 

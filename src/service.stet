@@ -46,15 +46,18 @@ pub fn from_settings(timeout: Duration) -> Service {
 
 // Tries until the service gives a final answer, and returns none only if the task is canceled.
 // Giving up isn't safe, since a try that failed may have been carried out.
-pub fn Service.send(self, books_id: Str, payout: Payout) -> Outcome? {
+pub fn Service.send(self, books_id: Str, payout: Payout, on_first_failure: fn()) -> Outcome? {
   key = idempotency_key(books_id, payout)
   var delays = backoff.Backoff.new(Int.max_value(), first_delay, longest_delay)
+  var is_retry = false
   loop {
     // The permit is given back between tries, so that a payout that's stuck holds up no other.
     return semaphore.with_permit(Calls, () => @try_once(key, payout)) catch e {
       Unanswered(failure) = e else return none
       if tasks.is_canceled() { return none }
       Log.line("payout {payout.number} to {payout.project} will be tried again: {failure.why}")
+      if not is_retry { on_first_failure() }
+      is_retry = true
       if not delays.wait(at_least: failure.retry_after) { return none }
       continue
     }

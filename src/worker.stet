@@ -61,7 +61,7 @@ fn keep_books(edit desk: Clerk, edit file: Journal, patience: Duration) {
       checkpoint_due = Clock.monotonic() + checkpoint_every
     }
 
-    limit = if desk.has_input_ended { patience } else { forever }
+    limit = if desk.may_give_up() { patience } else { forever }
     :ok(all_news) = tasks.limit_waits(limit, () => queue.pop_many(inbox, batch_size)) else break
     now = Clock.now()
     for news in all_news { desk.handle(news, now) }
@@ -101,7 +101,10 @@ fn send_payouts(payer: Service, books_id: Str) {
     max_tasks: tasks.unlimited,
     () => queue.pop(outbox),
     payout => {
-      outcome = payer.send(books_id, payout) else return
+      outcome = payer.send(books_id, payout, on_first_failure: () => {
+        _ = queue.put(inbox, :first_try_failed(payout.project))
+      }) else return
+
       settlement = Settlement { project: payout.project, number: payout.number, outcome }
       _ = queue.put(inbox, :settled(settlement))
     },
