@@ -55,6 +55,8 @@ entry, or it would change the amounts in books that already exist.
   sent different ones in the meantime.
 - Retries start after about a second and slow to one in five minutes. A Retry-After is obeyed for up
   to an hour.
+- Retries use all but one of the `--calls`, which leaves one for new payouts. With `--calls 1`, a new
+  payout waits for one retry at most. First tries wait in line for each other, and so do retries.
 - A run tries every payout at least once before its `--patience` starts to count. So if every call
   hangs, it takes one `--timeout` longer for each `--calls` payouts.
 - A statement adds up each donor's gifts, by name, and shows the part that the project kept. Those

@@ -201,6 +201,21 @@ test "a run ends when each payout has had a try, and its patience has run out af
   })
 }
 
+test "a new payout doesn't wait for the retries of calls that hang" {
+  with_books(() => {
+    (calls, longest_wait) = each((2, 0s), (8, 0s), (1, 5s))
+    process = start_command("{run_books} --every 1s --timeout 5s --calls {calls}")
+    process.type_text(hanging(24))
+    wait(125s)
+    expect Peers.bodies.size == 24
+
+    for n in 1..=5 {
+      process.type_text(payable("new{n}", "bank-{n}", 30))
+      expect becomes_true(1.5s + longest_wait, () => Peers.paid.has("bank-{n}"))
+    }
+  })
+}
+
 test "gifts go on arriving during an outage, and share one fee after it" {
   with_books(() => {
     set_peer("service", each(:down, :stall, :status(503), :slow(2m), :late(5s)))
@@ -229,6 +244,20 @@ test "a slow service gets several calls at once, up to the limit" {
     wait(45s)
     expect row("in all") == "59.25 60.00 0.00 0.75"
     expect process.wait_for_exit(20s) == 0
+  })
+}
+
+test "retries count toward the limit on calls, and are made several at once too" {
+  with_books(() => {
+    set_peer("service", :down)
+    process = start_command("{run_books} --every 1s --calls 3")
+    process.type_text(["a", "b", "c", "d"].map(project => payable(project, "bank", 20)).join(""))
+    wait(1.1s)
+    set_peer("service", :slow(30s))
+    wait(5s)
+    process.type_text(["e", "f", "g"].map(project => payable(project, "new", 20)).join(""))
+    wait(40s)
+    expect Peers.paid["bank"] == 39.50 and Peers.paid["new"] == 19.75
   })
 }
 

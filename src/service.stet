@@ -14,6 +14,12 @@ const longest_delay = 5m
 // Limits how many calls are made at once.
 pub shared port Calls = semaphore.Semaphore
 
+// Limits how many of those calls, or of the places in line for them, are taken by retries.
+pub shared port Retries = semaphore.Semaphore
+
+// Retries leave one call free if there are several, so that stuck payouts don't delay a new one.
+pub fn max_retries(max_calls: Size) -> Size { max(max_calls - 1, 1) }
+
 pub type Service { api: web.Client }
 
 // The service may compare a retry's body with the first one's, even across an upgrade.
@@ -51,8 +57,7 @@ pub fn Service.send(self, books_id: Str, payout: Payout, on_first_failure: fn())
   var delays = backoff.Backoff.new(Int.max_value(), first_delay, longest_delay)
   var is_retry = false
   loop {
-    // The permit is given back between tries, so that a payout that's stuck holds up no other.
-    return semaphore.with_permit(Calls, () => @try_once(key, payout)) catch e {
+    return in_turn(is_retry, () => @try_once(key, payout)) catch e {
       Unanswered(failure) = e else return none
       if tasks.is_canceled() { return none }
       Log.line("payout {payout.number} to {payout.project} will be tried again: {failure.why}")
@@ -62,6 +67,12 @@ pub fn Service.send(self, books_id: Str, payout: Payout, on_first_failure: fn())
       continue
     }
   }
+}
+
+// The permits are given back between tries, so that a payout that's stuck holds up no other.
+fn in_turn(is_retry: Bool, call: fn() -> Outcome fails Unanswered) -> Outcome {
+  if not is_retry { return semaphore.with_permit(Calls, () => call()) }
+  semaphore.with_permit(Retries, () => semaphore.with_permit(Calls, () => call()))
 }
 
 // The key isn't random, so it's the same even if the books are restored from a backup and the

@@ -12,7 +12,7 @@ fn send_to(edit http: web.FakeHttp) -> Outcome? {
   payout = Payout.of("curl", 3, Moment.epoch(), "bank-1", terms, waiting) else panic("it's due")
 
   service = Service { api: web.Client { site: web.site("https://payouts.example") } }
-  with Http = edit http, Calls = semaphore.Semaphore.new(1) {
+  with Http = edit http, Calls = semaphore.Semaphore.new(1), Retries = semaphore.Semaphore.new(1) {
     service.send("books", payout, () => {})
   }
 }

@@ -9,7 +9,7 @@ import ./journal { Journal }
 import ./ledger { Settlement }
 import ./payouts { Payout, Terms }
 import ./records
-import ./service { Calls, Service }
+import ./service { Calls, Retries, Service }
 
 pub data Options { terms: Terms, round_every: Duration, max_calls: Size, patience: Duration }
 
@@ -38,7 +38,8 @@ pub fn run(folder: Path, payer: Service, options: Options) -> Summary {
   books_id = take books.id
   with Inbox = queue.Queue<News>.new(batch_size),
       Outbox = queue.Queue<Payout>.new(system.no_limit),
-      Calls = semaphore.Semaphore.new(options.max_calls) {
+      Calls = semaphore.Semaphore.new(options.max_calls),
+      Retries = semaphore.Semaphore.new(service.max_retries(options.max_calls)) {
     _ = tasks.all(
       () => tasks.cancel_when(
         () => keep_books(edit desk, edit file, options.patience),
