@@ -5,7 +5,7 @@ import ./accounts { Account }
 import ./funds { Funds }
 import ./money { Amount, Cash }
 import ./payouts { Outcome, Terms }
-import ./records { Gift, Name, Record }
+import ./records { Gift, Name, Record, Words }
 import ./splits { Split }
 import ./spreading { Splits, given }
 
@@ -66,10 +66,42 @@ spec fn credited_to(accounts: Map<Name, Account>, project: Name) -> Int {
   accounts.get(project)?.credited.units else 0
 }
 
+spec fn destination_of(accounts: Map<Name, Account>, project: Name) -> Words? {
+  accounts.get(project)?.destination
+}
+
+spec fn destination_after(entry: Entry, was: Map<Name, Account>, project: Name) -> Words? {
+  earlier = destination_of(was, project)
+  tried = was.get(project)?.sending?.destination
+  match entry {
+    :record(:details(details)) if details.project == project => details.destination
+    :settle(settlement) if settlement.project == project => if settlement.outcome is :refused(_)
+        and tried == earlier {
+      none
+    } else {
+      earlier
+    }
+    else => earlier
+  }
+}
+
 pub fn Ledger.new() -> Ledger { Ledger {} }
 
 pub fn Ledger.apply(edit self, entry: Entry) fails Refusal {
   claim if fails { identical(self, old self) }
+
+  // A project's destination is the one in its latest details, until a payout there is refused.
+  claim if succeeds {
+    every project: Name {
+      destination_of(@accounts, project) == destination_after(entry, old @accounts, project)
+    }
+  }
+
+  // A payout is opened only if the project has a destination, and that's where it goes.
+  claim if succeeds and entry is :open(opening) {
+    @accounts.get(opening.project)?.sending is some(payout)
+      and payout.destination == destination_of(old @accounts, opening.project)
+  }
 
   match entry {
     :record(record) => @record(record)

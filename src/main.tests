@@ -146,6 +146,20 @@ test "a project with no details still passes money on, and is paid when they com
   })
 }
 
+test "a project that has withdrawn its details isn't paid there" {
+  with_books(() => {
+    withdrawal = each(
+      `{"type":"details","id":"d2","project":"app","destination":null}`,
+      `{"type":"details","id":"d2","project":"app"}`,
+    )
+    expect run_command(run_books, input: payable("app", "old-bank", 20) + withdrawal).exit_code == 0
+    expect Peers.bodies.is_empty() and row("app") == "0.00 0.00 20.00 0.00 needs payment details"
+
+    _ = run_command(run_books, input: details_line("d3", "app", "new-bank"))
+    expect Peers.paid.keys() == ["new-bank"]
+  })
+}
+
 test "a refused payout costs nothing, and waits for new details" {
   with_books(() => {
     expect run_command(run_books, input: payable("app", "closed", 20)).exit_code == 0
