@@ -352,6 +352,18 @@ test "books that are restored from a backup and fed again don't repeat a payout"
   })
 }
 
+// The two payouts have the same body, so only their keys tell the service that both are owed.
+test "two sets of books at one service don't share their keys" {
+  with_books(() => {
+    expect run_command("init others").exit_code == 0
+    for folder in ["books", "others"] {
+      _ = run_command("run {folder} --fee 0.25", input: payable("app", "bank", 20))
+    }
+
+    expect Peers.bodies.size == 2 and Peers.paid["bank"] == 39.50
+  })
+}
+
 test "nothing is acknowledged or sent once the disk fails" {
   with_books(() => {
     process = start_command(run_books)

@@ -53,6 +53,15 @@ pub fn from_settings(timeout: Duration) -> Service {
 // Tries until the service gives a final answer, and returns none only if the task is canceled.
 // Giving up isn't safe, since a try that failed may have been carried out.
 pub fn Service.send(self, books_id: Str, payout: Payout, on_first_failure: fn()) -> Outcome? {
+  // Every try is this payout, under its own key.
+  claim before Service.try_once(_, sent_key, sent) {
+    sent_key == idempotency_key(books_id, payout) and identical(sent, payout)
+  }
+
+  // It's never tried again after an answer, and never settled without one.
+  claim before Service.try_once(_, _, _) { not Service.try_once returned _ }
+  claim if result is some(outcome) { last Service.try_once returned answer and answer == outcome }
+
   key = idempotency_key(books_id, payout)
   var delays = backoff.Backoff.new(Int.max_value(), first_delay, longest_delay)
   var is_retry = false
@@ -103,6 +112,7 @@ fn Service.try_once(self, key: Str, payout: Payout) -> Outcome fails Unanswered 
 
 fn order_for(payout: Payout) -> Order {
   claim result.amount == payout.amount and result.fee == payout.terms.fee
+  claim result.project == payout.project and result.number == payout.number
   claim result.destination == payout.destination
   claim result.statement.sources.sum(line => line.amount.units)
     == (result.amount.units + result.fee.units) * 10_000 + result.statement.carried_forward.units

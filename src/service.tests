@@ -3,17 +3,19 @@ import ./payouts { Terms }
 
 const paid = `{"status":"paid","reference":"tr_1"}`
 
-// Sends one payout to a service that gives these replies in turn.
-fn send_to(edit http: web.FakeHttp) -> Outcome? {
+fn payout_to(project: Str, number: Int) -> Payout {
   var waiting = Funds.new()
   waiting.add(:donor("Ann"), 15)
   waiting.add(:project("app"), 5.004)
   terms = Terms { fee: 0.25, max_fee_percent: 2 }
-  payout = Payout.of("curl", 3, Moment.epoch(), "bank-1", terms, waiting) else panic("it's due")
+  Payout.of(project, number, Moment.epoch(), "bank-1", terms, waiting) else panic("it's due")
+}
 
+// Sends one payout to a service that gives these replies in turn.
+fn send_to(edit http: web.FakeHttp) -> Outcome? {
   service = Service { api: web.Client { site: web.site("https://payouts.example") } }
   with Http = edit http, Calls = semaphore.Semaphore.new(1), Retries = semaphore.Semaphore.new(1) {
-    service.send("books", payout, () => {})
+    service.send("books", payout_to("curl", 3), () => {})
   }
 }
 
@@ -25,6 +27,17 @@ test "a payout is sent with its statement" {
     == `{"project":"curl","number":3,"destination":"bank-1","amount":19.75,"fee":0.25,`
       + `"statement":{"sources":[{"from":{"donor":"Ann"},"amount":15.000000},`
       + `{"from":{"project":"app"},"amount":5.004000}],"carried_forward":0.004000}}`
+}
+
+test "no two payouts share a key, even if their projects' names look like parts of one" {
+  var keys = Set<Text>()
+  for books_id in ["books-1", "books-2"] {
+    for project in ["a", "A", "a1", "a/", "a/1", "/a"] {
+      for number in [1, 11] {
+        expect keys.add(idempotency_key(books_id, payout_to(project, number)))
+      }
+    }
+  }
 }
 
 test "a refusal is final" {
