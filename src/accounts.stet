@@ -78,6 +78,8 @@ pub fn Account.open_payout(edit self, project: Name, terms: Terms, now: Moment) 
   claim @credited == old @credited
   claim @sending is some(payout)
     and payout.destination == old @destination
+    and payout.project == project
+    and payout.terms == terms
     and identical(payout.funds, old @waiting)
 
   destination = @destination else panic("a payout that's due has a destination")

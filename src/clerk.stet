@@ -28,12 +28,19 @@ pub type Clerk {
   pub readonly under_way: Int,
   has_input_ended: Bool = false,
   untried: Set<Name>,
-  terms: Terms,
+  pub readonly terms: Terms,
   batch: Batch,
 }
+  // Every payout is opened on the terms that the clerk was given.
+  claim every method { @terms == old @terms }
+  claim every entry in @batch.entries {
+    if entry is :open(opening) { opening.terms == @terms }
+  }
 
 // The first batch has the payouts that an earlier run left under way.
 pub fn Clerk.new(take books: Ledger, terms: Terms) -> Clerk {
+  claim result.terms == terms
+
   var payouts = List<Payout>()
   for _, account in books.accounts {
     if account.sending is some(payout) { payouts.push(payout) }
@@ -100,6 +107,8 @@ fn Clerk.settle(edit self, settlement: Settlement, now: Moment) {
 }
 
 fn Clerk.enter_own(edit self, take entry: Entry) {
+  proved require if entry is :open(opening) { opening.terms == @terms }
+
   @enter(entry) catch refusal {
     panic("the clerk's own entry was refused: {refusal.message}")
   }
@@ -107,6 +116,8 @@ fn Clerk.enter_own(edit self, take entry: Entry) {
 
 // Every change to the books goes through here, so that the journal gets it too.
 fn Clerk.enter(edit self, take entry: Entry) fails Refusal {
+  proved require if entry is :open(opening) { opening.terms == @terms }
+
   @books.apply(entry)
   @batch.entries.push(entry)
 }

@@ -75,11 +75,8 @@ spec fn destination_after(entry: Entry, was: Map<Name, Account>, project: Name) 
   tried = was.get(project)?.sending?.destination
   match entry {
     :record(:details(details)) if details.project == project => details.destination
-    :settle(settlement) if settlement.project == project => if settlement.outcome is :refused(_)
-        and tried == earlier {
-      none
-    } else {
-      earlier
+    :settle(settlement) if settlement.project == project => {
+      if settlement.outcome is :refused(_) and tried == earlier { none } else { earlier }
     }
     else => earlier
   }
@@ -97,10 +94,14 @@ pub fn Ledger.apply(edit self, entry: Entry) fails Refusal {
     }
   }
 
-  // A payout is opened only if the project has a destination, and that's where it goes.
+  // A payout is opened only if the project has a destination. It goes there, with all of the
+  // project's waiting money, on the entry's terms.
   claim if succeeds and entry is :open(opening) {
     @accounts.get(opening.project)?.sending is some(payout)
       and payout.destination == destination_of(old @accounts, opening.project)
+      and payout.project == opening.project
+      and payout.terms == opening.terms
+      and identical(payout.funds, (old @accounts)[opening.project].waiting)
   }
 
   match entry {

@@ -46,6 +46,10 @@ type Period = Duration where it > 0s
 type CallCount = Int where 1 <= it <= 65_535  // Each call takes a local port.
 
 fn run(books: Path, given: Run) -> u8 {
+  claim before worker.run(_, _, passed) {
+    passed.terms.fee == given.fee and passed.terms.max_fee_percent == given.max_fee_percent
+  }
+
   options = worker.Options {
     terms: payouts.Terms { fee: given.fee, max_fee_percent: given.max_fee_percent },
     round_every: given.every,

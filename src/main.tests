@@ -135,6 +135,52 @@ test "small gifts are combined until they justify the fee" {
   })
 }
 
+test "a payout is made from the very cent at which the options say that it's worthwhile" {
+  with_books(() => {
+    (fee, percent, least) = each(
+      (Cash(0.25), "0.01", Cash(2500)),
+      (Cash(0.25), "1.99", Cash(12.57)),
+      (Cash(3), "50", Cash(6)),
+      (Cash(3), "100", Cash(3.01)),
+      (Cash(0.01), "0.5", Cash(2)),
+    )
+    command = "run books --fee {fee} --max-fee-percent {percent}"
+    expect run_command(command, input: payable("app", "bank", least - 0.01)).exit_code == 0
+    expect Peers.bodies.is_empty()
+
+    expect run_command(command, input: gift_line("g2", "app", 0.01)).exit_code == 0
+    expect Peers.paid["bank"] == least - fee and row("app") == "{least - fee} 0.00 0.00 {fee}"
+  })
+}
+
+test "an option that makes no sense is refused, and nothing is taken in" {
+  with_books(() => {
+    options = each(
+      "",
+      "--fee -0.25",
+      "--fee 0.251",
+      "--fee 0.25 --max-fee-percent 0",
+      "--fee 0.25 --max-fee-percent 100.01",
+      "--fee 0.25 --calls 0",
+      "--fee 0.25 --every 0s",
+    )
+    result = run_command("run books {options}", input: payable("app", "bank", 20))
+    expect result.exit_code == 2 and result.stdout == "" and Peers.bodies.is_empty()
+  })
+}
+
+test "a payout that's under way keeps its fee when the options change" {
+  with_books(() => {
+    set_peer("service", :down)
+    expect run_command("{run_books} --patience 1s", input: payable("app", "bank", 20)).exit_code
+      == 3
+
+    set_peer("service", :ok)
+    expect run_command("run books --fee 1", input: gift_line("g2", "app", 50)).exit_code == 0
+    expect Peers.paid["bank"] == 68.75 and row("app") == "68.75 0.00 0.00 1.25"
+  })
+}
+
 test "a project with no details still passes money on, and is paid when they come" {
   with_books(() => {
     input = choice_line("c1", "app", [("zlib", 40)]) + gift_line("g1", "app", 100)

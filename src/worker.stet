@@ -33,6 +33,8 @@ fn outbox(take request: queue.Request<Payout>) -> queue.Response<Payout> { Outbo
 
 // Works until standard input has ended, and the payouts are settled or its patience runs out.
 pub fn run(folder: Path, payer: Service, options: Options) -> Summary {
+  claim before Clerk.new(_, terms) { terms == options.terms }
+
   var (file, books) = journal.open(folder)
   var desk = Clerk(take books.ledger, options.terms)
   books_id = take books.id
