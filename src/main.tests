@@ -423,3 +423,54 @@ test "nothing is acknowledged or sent once the disk fails" {
     finish_and_check()
   })
 }
+
+// ## Earlier releases
+
+// The first release wrote this journal, and gave the answers below. It has a loop that reaches the
+// limit on hops, closed loops, ties in rounding, remainders, a refused payout, withdrawn details, a
+// change of fee, and a payout that's still under way. If one of these tests fails, the change would
+// rewrite people's books, so mend the code and not the numbers.
+const first_release: [u8] = embed "../test/first-release-loops.journal"
+
+test "books from the first release replay to the same amounts" {
+  with_books(() => {
+    write_file("books/journal", first_release)
+    expect run_command("status books").stdout == """
+      Received 1279.28
+
+      project    paid  being paid     waiting  fees
+      app        0.00        0.00     0.02162  0.00  needs payment details
+      curl      59.51       14.18    0.002522  0.30
+      drain      0.00        0.00  993.263738  0.00  needs payment details
+      feeder     0.00        0.00      2.5025  0.00  needs payment details
+      ring1      0.00        0.00        3.00  0.00  needs payment details
+      ring2      0.00        0.00       6.006  0.00  needs payment details
+      selfish    0.00        0.00      1.5015  0.00  needs payment details
+      slow1      0.00        0.00    6.736262  0.00  needs payment details
+      ssl       42.05        0.00   41.515339  0.25  needs payment details
+      zlib       0.00        0.00  108.440519  0.00  needs payment details
+      in all   101.56       14.18     1162.99  0.55
+
+      """
+  })
+}
+
+// The service would pay again for another key, and reject another body.
+test "a payout that the first release left is sent again byte for byte" {
+  with_books(() => {
+    write_file("books/journal", first_release)
+    key = "725ee456-f309-4cc3-a3c6-f595ac6a8e57/curl/3"
+    body = `{"project":"curl","number":3,"destination":"stuck","amount":13.93,"fee":0.25,`
+      + `"statement":{"sources":[{"from":"carried_over","amount":0.003453},`
+      + `{"from":{"donor":"Zoë \"Z\""},"amount":12.147000},`
+      + `{"from":{"donor":"Ann"},"amount":1.012250},{"from":{"project":"ssl"},"amount":0.014220},`
+      + `{"from":{"project":"app"},"amount":1.005599}],"carried_forward":0.002522}}`
+
+    // The first run replays the journal, and the second starts from the checkpoint.
+    for _ in 0..2 {
+      Peers.bodies.clear()
+      expect run_command("{run_books} --patience 1s").exit_code == 3
+      expect Peers.bodies.keys() == [key] and Peers.bodies[key] == body
+    }
+  })
+}

@@ -87,6 +87,20 @@ test "a loop that would take almost forever to drain is stopped" {
   expect kept.values().sum(funds => funds.total) == 1000 and kept["a"].total > 999
 }
 
+test "money stops after exactly 100,000 hops" {
+  edges = splits_of([("a", "a", 99.99), ("a", "out", 0.01)])
+  left = F64(spread([gift_to("a", 1_000_000)], edges)["a"].total)
+
+  // About 45.38 is left, which one more hop would change by 0.0045.
+  expect (left - 1e6 * F64(0.9999).powi(100_000)).abs() < 0.002
+}
+
+test "a hundredth of a cent is passed on, and anything less stops after one hop" {
+  edges = splits_of([("a", "b", 1), ("b", "c", 100), ("less", "b", 0.99)])
+  expect spread([gift_to("a", 0.01)], edges)["c"].total == 0.0001
+  expect spread([gift_to("less", 0.01)], edges)["b"].total == 0.000099
+}
+
 // ## A model in floating point, with no rounding and no remainders
 
 type Place = Int where 0 <= it <= 3
