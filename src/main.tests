@@ -9,9 +9,13 @@ import ./money { Cash }
 import ./samples { choice_line, details_line, gift_line }
 
 // The payout service as README.md describes it. It refuses the destination "closed", fails at once
-// for "stuck", and keeps a call for "hangs" waiting. `paid` is what each destination has really
-// got.
-shared type FakeService { bodies: Map<Text, Text> = Map(), paid: Map<Text, Cash> = Map() }
+// for "stuck", keeps a call for "hangs" waiting, and asks "busy" to come back in 15 minutes. `paid`
+// is what each destination has really got.
+shared type FakeService {
+  bodies: Map<Text, Text> = Map(),
+  paid: Map<Text, Cash> = Map(),
+  called_at: List<Moment> = [],
+}
 
 FakeService is Peers {
   fn respond(edit self, request: PeerRequest) -> FakeResponse {
@@ -20,8 +24,13 @@ FakeService is Peers {
     key = request.header("idempotency-key") else panic("every payout has a key")
     is_new = not @bodies.has(key)
     expect @bodies.get_or_insert(key, request.body) == request.body  // A retry is the same payout.
+    @called_at.push(request.at)
 
     destination = request.text_at("destination")
+    if destination == "busy" {
+      return FakeResponse { status: 429, headers: [("retry-after", "900")] }
+    }
+
     if destination == "stuck" { return FakeResponse { status: 500 } }
     if destination == "hangs" { return FakeResponse { status: 500, delay_ms: 90_000 } }
     if destination == "closed" {
@@ -318,6 +327,33 @@ test "retries count toward the limit on calls, and are made several at once too"
     process.type_text(["e", "f", "g"].map(project => payable(project, "new", 20)).join(""))
     wait(40s)
     expect Peers.paid["bank"] == 39.50 and Peers.paid["new"] == 19.75
+  })
+}
+
+test "retries start after about a second, slow to one in five minutes, and go on" {
+  with_books(() => {
+    _ = run_command("{run_books} --patience 3h", input: payable("app", "stuck", 20))
+    times = Peers.called_at
+    expect times[times.size - 1] - times[0] > 2h + 54m
+
+    var longest = 1s
+    for at in 1..times.size {
+      expect longest / 2 <= times[at] - times[at - 1] < longest + 0.1s
+      longest = min(longest * 2, 5m)
+    }
+  })
+}
+
+test "a payout that's told to come back later does, and holds up no other meanwhile" {
+  with_books(() => {
+    input = payable("app", "busy", 20) + payable("zlib", "bank", 30)
+    process = start_command("{run_books} --calls 1 --patience 1h", piped_input: input.bytes)
+    wait(1s)
+    expect Peers.paid["bank"] == 29.75
+    wait(14m + 58s)
+    expect Peers.called_at.size == 2
+    wait(2s)
+    expect Peers.called_at.size == 3 and process.exit_code() is none
   })
 }
 

@@ -59,3 +59,21 @@ test "after any other reply, the same request is sent again" {
   expect http.sent.size == 2 and http.sent[0].body == http.sent[1].body
   expect http.sent[1].header("idempotency-key") == "books/curl/3"
 }
+
+test "a Retry-After is obeyed, for up to an hour" {
+  (asked, expected) = each(("2", 2s), ("900", 15m), ("3600", 1h), ("86400", 1h))
+  busy = web.reply(each(429, 503), headers: [("retry-after", asked)])
+  var http = web.FakeHttp { replies: [busy, web.reply(200, paid)] }
+  began = Clock.monotonic()
+  expect send_to(edit http) == :paid("tr_1")
+  expect expected <= Clock.monotonic() - began < expected + 1s
+}
+
+test "a Retry-After that's zero, past or unreadable leaves the usual delay" {
+  asked = each("0", "-5", "Thu, 01 Jan 1970 00:00:00 GMT", "soon")
+  busy = web.reply(429, headers: [("retry-after", asked)])
+  var http = web.FakeHttp { replies: [busy, web.reply(200, paid)] }
+  began = Clock.monotonic()
+  expect send_to(edit http) == :paid("tr_1")
+  expect 0.5s <= Clock.monotonic() - began <= 1s
+}
