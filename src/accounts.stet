@@ -39,7 +39,7 @@ pub spec fn spent(settled: Settled) -> Int {
   }
 }
 
-spec fn keeps_payouts(was: Account, now: Account) -> Bool {
+pub spec fn keeps_payouts(was: Account, now: Account) -> Bool {
   size = was.history.size
   now.history.size >= size
     and identical(now.history[..size], was.history[..])

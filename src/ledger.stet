@@ -40,6 +40,18 @@ pub type Ledger {
   // The percentages never change under a gift that's still to be spread.
   claim every method { identical(@splits, old @splits) or @arrived.is_empty() }
 
+  // No record is forgotten or changed, so an id that's been used stays used.
+  claim every method {
+    every id, record in old @records { identical(@records.get(id), record) }
+  }
+
+  // No account is dropped or started again, which would give a new payout an old one's key.
+  claim every method {
+    every project, was in old @accounts {
+      @accounts.get(project) is some(now) and accounts.keeps_payouts(was, now)
+    }
+  }
+
 pub Ledger is Bytes
 
 spec fn cents_given(record: Record) -> Int {
@@ -86,6 +98,35 @@ pub fn Ledger.new() -> Ledger { Ledger {} }
 
 pub fn Ledger.apply(edit self, entry: Entry) fails Refusal {
   claim if fails { identical(self, old self) }
+
+  // A record is refused only if its id is in use or the books are full.
+  claim if entry is :record(record) {
+    fails
+      == ((old @records).has(record.id())
+        or old @received.units + cents_given(record) > 900_000_000_000_000)
+  }
+
+  // A gift waits as it was given, until it's spread by the percentages that it found.
+  claim if succeeds {
+    match entry {
+      :record(:gift(gift)) =>
+        identical(@arrived, old @arrived + [gift]) and is_credited(old @accounts, @accounts, Map())
+      :record(:choice(_)) | :spread => @arrived.is_empty()
+        and is_credited(old @accounts, @accounts, spreading.spread(old @arrived, old @splits))
+      else => identical(@arrived, old @arrived) and is_credited(old @accounts, @accounts, Map())
+    }
+  }
+
+  // A project's percentages are those of its latest choice.
+  claim if succeeds {
+    every project: Name {
+      if entry is :record(:choice(choice)) and choice.project == project {
+        identical(@splits.get(project), Split.of(choice.passes))
+      } else {
+        identical(@splits.get(project), (old @splits).get(project))
+      }
+    }
+  }
 
   // A project's destination is the one in its latest details, until a payout there is refused.
   claim if succeeds {
