@@ -1,6 +1,6 @@
 // One project's money, from when it's credited until it's paid.
 import bytes { Bytes }
-import ./funds { Funds }
+import ./funds { Funds, Source }
 import ./money { Cash, Money }
 import ./payouts { Outcome, Payout, Terms }
 import ./records { Name, Words }
@@ -39,6 +39,11 @@ pub spec fn spent(settled: Settled) -> Int {
   }
 }
 
+spec fn returned_to(source: Source, payout: Payout, outcome: Outcome) -> Int {
+  if outcome is :refused(_) { return payout.funds.from(source).units }
+  if source is :carried_over { payout.funds.total.units % 10_000 } else { 0 }
+}
+
 pub spec fn keeps_payouts(was: Account, now: Account) -> Bool {
   size = was.history.size
   now.history.size >= size
@@ -58,6 +63,9 @@ pub fn Account.new() -> Account { Account { credited: 0, waiting: Funds.new() } 
 
 pub fn Account.credit(edit self, funds: Funds) {
   claim @credited == old @credited + funds.total
+  claim every source: Source {
+    @waiting.from(source).units == (old @waiting).from(source).units + funds.from(source).units
+  }
 
   @waiting.add_all(funds)
   @credited += funds.total
@@ -92,6 +100,15 @@ pub fn Account.open_payout(edit self, project: Name, terms: Terms, now: Moment) 
 pub fn Account.settle(edit self, outcome: Outcome) {
   require @sending is not none
   claim @credited == old @credited
+
+  // The answer is recorded as it was given. Money that wasn't paid waits again under its sources.
+  claim @sending is none and @history.last()?.outcome == outcome
+  claim if old @sending is some(payout) {
+    every source: Source {
+      @waiting.from(source).units
+        == (old @waiting).from(source).units + returned_to(source, payout, outcome)
+    }
+  }
 
   payout = @sending.take() else panic("a payout is under way")
   match outcome {

@@ -31,12 +31,19 @@ pub fn Funds.add(edit self, source: Source, amount: Money) {
 
 pub fn Funds.add_all(edit self, more: Funds) {
   claim @total == old @total + more.total
+  claim every source: Source {
+    @from(source).units == (old self).from(source).units + more.from(source).units
+  }
 
-  entries = more.by_source.entry_list()
-  for at, entry in entries {
-    invariant @total == old @total + entries[..at].sum(each => each.value)
+  for source, amount in more.by_source {
+    invariant @total.units + _rest.entry_list().sum(each => each.value.units)
+      == old @total.units + more.total.units
+    invariant every each: Source {
+      @from(each).units
+        == (old self).from(each).units + (if _rest.has(each) { 0 } else { more.from(each).units })
+    }
 
-    @add(entry.key, entry.value)
+    @add(source, amount)
   }
 }
 

@@ -114,6 +114,11 @@ fn order_for(payout: Payout) -> Order {
   claim result.amount == payout.amount and result.fee == payout.terms.fee
   claim result.project == payout.project and result.number == payout.number
   claim result.destination == payout.destination
+  claim result.statement.sources.size == payout.funds.by_source.size
+  claim every source, amount in payout.funds.by_source {
+    result.statement.sources.has(StatementLine { from: source, amount })
+  }
+
   claim result.statement.sources.sum(line => line.amount.units)
     == (result.amount.units + result.fee.units) * 10_000 + result.statement.carried_forward.units
 

@@ -24,6 +24,10 @@ pub fn Split.of(shares: Shares) -> Split? {
     }
   }
 
+  claim if result is some(split) {
+    every recipient, _ in shares { split.recipients.has(recipient) }
+  }
+
   if shares.is_empty() { return none }
   entries = shares.entry_list().sorted_by(entry => entry.key)
   weights = entries.map(entry => entry.value.units)

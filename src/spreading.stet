@@ -64,10 +64,35 @@ spec fn Flow.total(self) -> Int {
   @kept.values().sum(funds => funds.total.units) + in_pots(@leaving) + in_pots(@remainders)
 }
 
+spec fn Flow.kept_from(self, project: Name, source: Source) -> Int {
+  if @kept.get(project) is some(funds) { funds.from(source).units } else { 0 }
+}
+
+spec fn Flow.leaving_from(self, project: Name) -> Int { @leaving.get(project)?.units else 0 }
+
 fn Flow.receive(edit self, project: Name, source: Source, amount: Money, split: read Split?) {
   require amount >= 0
   claim @total() == (old self).total() + amount.units
   claim if split is none { identical(@leaving, old @leaving) }
+
+  // The project keeps what its percentages leave, under the money's source. No other is touched.
+  spec share = if split is some(chosen) and not (old @in_closed_loop).has(project) {
+    amount.units * chosen.weights.sum() / 100_00
+  } else {
+    0
+  }
+
+  claim every name: Name {
+    @leaving_from(name) == (old self).leaving_from(name) + (if name == project { share } else { 0 })
+  }
+
+  claim every name: Name {
+    every from: Source {
+      @kept_from(name, from)
+        == (old self).kept_from(name, from)
+          + (if name == project and from == source { amount.units - share } else { 0 })
+    }
+  }
 
   // Money that entered a closed loop would circulate forever, so the first member keeps it.
   passed = if split is some(chosen) and not @in_closed_loop.has(project) {
@@ -114,10 +139,18 @@ fn Flow.pass_on(edit self, project: Name, amount: Money, split: Split, onward: S
   claim @total() == (old self).total() + amount.units
   claim if onward.is_empty() { identical(@leaving, old @leaving) }
 
+  // Each recipient in turn gets its own part, under the project's name.
+  claim before Flow.receive(_, to, from, part, _) {
+    to == split.recipients[Flow.receive.calls.size]
+      and part == split.divide(amount)[Flow.receive.calls.size]
+      and from == :project(project)
+  }
+
   source = Source.project(project)
   parts = split.divide(amount)
   for at, part in parts {
     invariant @total() == (old self).total() + parts[..at].sum(each => each.units)
+    invariant Flow.receive.calls.size == at
 
     recipient = split.recipients[at]
     @receive(recipient, source, part, onward.get(recipient))
