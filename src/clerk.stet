@@ -56,7 +56,22 @@ pub fn Clerk.is_finished(self) -> Bool { @has_input_ended and @under_way == 0 }
 // that's behind enough stuck ones would never be sent.
 pub fn Clerk.may_give_up(self) -> Bool { @has_input_ended and @untried.is_empty() }
 
+// The project has details and enough to justify the fee, and yet no payout is under way.
+spec fn Clerk.is_owed(self, project: Name) -> Bool {
+  account = @books.accounts.get(project) else return false
+  cents = account.waiting.total.units / 10_000
+  account.destination is not none
+    and account.sending is none
+    and cents > @terms.fee.units
+    and @terms.fee.units * 100_00 <= cents * @terms.max_fee_percent.units
+}
+
 pub fn Clerk.handle(edit self, news: News, now: Moment) {
+  // A round spreads every gift, and leaves nobody owed a payout, whatever state the others are in.
+  claim if news is :round | :input_ended {
+    @books.arrived.is_empty() and every project: Name { not @is_owed(project) }
+  }
+
   match news {
     :record(line, record) => @take_record(line, record)
     :bad_line(line, why) => @refuse(line, why)
@@ -87,11 +102,34 @@ fn Clerk.refuse(edit self, line: Int, why: Str) {
 }
 
 fn Clerk.run_round(edit self, now: Moment) {
+  claim @books.arrived.is_empty() and every project: Name { not @is_owed(project) }
+
   if not @books.arrived.is_empty() { @enter_own(:spread) }
-  for project in @books.accounts.keys() { @pay_if_due(project, now) }
+  projects = @books.accounts.keys()
+  for at, project in projects {
+    invariant @books.arrived.is_empty()
+    invariant every name: Name {
+      if @is_owed(name) { projects[at..].has(name) }
+    }
+
+    @pay_if_due(project, now)
+  }
 }
 
 fn Clerk.pay_if_due(edit self, project: Name, now: Moment) {
+  claim identical(@books.arrived, old @books.arrived)
+  claim every name: Name {
+    @is_owed(name) == (name != project and (old self).is_owed(name))
+  }
+
+  // What goes to be sent is the payout that the books have.
+  claim if (old self).is_owed(project) {
+    @books.accounts.get(project)?.sending is some(payout)
+      and identical(@batch.payouts, old @batch.payouts + [payout])
+  } else {
+    identical(self, old self)
+  }
+
   @enter_own(:open(@books.opening(project, @terms, now) else return))
   @batch.payouts.push(@books.accounts[project].sending else panic("it has just been opened"))
   @under_way += 1

@@ -78,6 +78,12 @@ spec fn credited_to(accounts: Map<Name, Account>, project: Name) -> Int {
   accounts.get(project)?.credited.units else 0
 }
 
+spec fn changes_only(project: Name, was: Map<Name, Account>, now: Map<Name, Account>) -> Bool {
+  every other: Name {
+    other == project or identical(now.get(other), was.get(other))
+  }
+}
+
 spec fn destination_of(accounts: Map<Name, Account>, project: Name) -> Words? {
   accounts.get(project)?.destination
 }
@@ -135,6 +141,12 @@ pub fn Ledger.apply(edit self, entry: Entry) fails Refusal {
     }
   }
 
+  // Opening or settling a payout touches no other project.
+  claim if entry is :open(opening) { changes_only(opening.project, old @accounts, @accounts) }
+  claim if entry is :settle(settlement) {
+    changes_only(settlement.project, old @accounts, @accounts)
+  }
+
   // A payout is opened only if the project has a destination. It goes there, with all of the
   // project's waiting money, on the entry's terms.
   claim if succeeds and entry is :open(opening) {
@@ -157,6 +169,12 @@ fn Ledger.record(edit self, record: Record) fails Refusal {
   claim if fails { identical(self, old self) }
   claim if (old @records).has(record.id()) { fails }
   claim if succeeds { @records.get(record.id()) == record }
+  claim if succeeds {
+    every project: Name {
+      destination_of(@accounts, project)
+        == destination_after(:record(record), old @accounts, project)
+    }
+  }
 
   // When a choice is recorded, the gifts before it are spread by the percentages that they found.
   claim if succeeds and record is :choice(_) {
@@ -192,6 +210,9 @@ fn Ledger.spread(edit self) {
   claim @arrived.is_empty()
   claim is_credited(old @accounts, @accounts, spreading.spread(old @arrived, old @splits))
   claim identical(self, Ledger { ..old self, arrived: @arrived, accounts: @accounts })
+  claim every project: Name {
+    destination_of(@accounts, project) == destination_of(old @accounts, project)
+  }
 
   credits = spreading.spread(@arrived, @splits)
   for project, funds in credits {
@@ -211,6 +232,7 @@ fn Ledger.spread(edit self) {
 
 fn Ledger.open(edit self, opening: Opening) fails Refusal {
   claim if fails { identical(self, old self) }
+  claim changes_only(opening.project, old @accounts, @accounts)
 
   edit account = @accounts.get(opening.project) else fail Refusal.not_due
   if account.due(opening.terms) != opening.amount { fail Refusal.not_due }
@@ -219,6 +241,7 @@ fn Ledger.open(edit self, opening: Opening) fails Refusal {
 
 fn Ledger.settle(edit self, settlement: Settlement) fails Refusal {
   claim if fails { identical(self, old self) }
+  claim changes_only(settlement.project, old @accounts, @accounts)
 
   edit account = @accounts.get(settlement.project) else fail Refusal.not_under_way
   if account.sending?.number != settlement.number { fail Refusal.not_under_way }
