@@ -107,8 +107,9 @@ type Place = Int where 0 <= it <= 3
 type Quarters = Int where 1 <= it <= 4
 type Dollars = Int where 1 <= it <= 1000
 
-// `quarters[from][to]` is how many quarters of its money one project passes to another.
-fn model(quarters: [[Int; 4]; 4], gifts: [(Place, Dollars)]) -> [F64; 4] {
+// `quarters[from][to]` is how many quarters of its money one project passes to another. The result
+// has what each project keeps from each of the projects, and then from its own donors.
+fn model(quarters: [[Int; 4]; 4], gifts: [(Place, Dollars)]) -> [[F64; 5]; 4] {
   var reaches = [[false; 4]; 4]
   for i in 0..4 {
     for j in 0..4 { reaches[i][j] = i == j or quarters[i][j] > 0 }
@@ -122,18 +123,20 @@ fn model(quarters: [[Int; 4]; 4], gifts: [(Place, Dollars)]) -> [F64; 4] {
     }
   }
 
-  var moving = [0.0; 4], kept = [0.0; 4]
-  for (place, dollars) in gifts { moving[place] += F64(dollars) }
-  while moving.any(amount => amount > 1e-9) {
+  var moving = [[0.0; 5]; 4], kept = [[0.0; 5]; 4]
+  for (place, dollars) in gifts { moving[place][4] += F64(dollars) }
+  while moving.any(amounts => amounts.sum() > 1e-9) {
     for i in 0..4 {
-      amount = replace(edit moving[i], 0.0)
-      kept[i] += amount
       is_closed =
         [0, 1, 2, 3].all(j => not reaches[i][j] or (reaches[j][i] and quarters[j].sum() == 4))
-      if is_closed { continue }
-      for j in 0..4 {
-        moving[j] += amount * F64(quarters[i][j]) / 4.0
-        kept[i] -= amount * F64(quarters[i][j]) / 4.0
+      for source in 0..5 {
+        amount = replace(edit moving[i][source], 0.0)
+        kept[i][source] += amount
+        if is_closed { continue }
+        for j in 0..4 {
+          moving[j][i] += amount * F64(quarters[i][j]) / 4.0
+          kept[i][source] -= amount * F64(quarters[i][j]) / 4.0
+        }
       }
     }
   }
@@ -141,7 +144,7 @@ fn model(quarters: [[Int; 4]; 4], gifts: [(Place, Dollars)]) -> [F64; 4] {
   kept
 }
 
-test "every project ends within a tenth of a cent of its exact amount" (
+test "every project ends within a tenth of a cent of its exact amount, from each source" (
   choices: List<(Place, Place, Quarters)>,
   gifts: List<(Place, Dollars)>,
 ) {
@@ -156,6 +159,10 @@ test "every project ends within a tenth of a cent of its exact amount" (
   given_gifts = gifts.map(((place, dollars)) => gift_to(names[place], money.Cash(dollars)))
   kept = spread(given_gifts, splits_of(edges))
   for place, exact in model(quarters, gifts) {
-    expect (F64(kept.get(names[place])?.total else 0) - exact).abs() < 0.001
+    ended_with = kept.get(names[place]) else Funds.new()
+    expect (F64(ended_with.total) - exact.sum()).abs() < 0.001
+    for at, source in names.map(name => Source.project(name)) + [:donor("Ann")] {
+      expect (F64(ended_with.from(source)) - exact[at]).abs() < 0.001
+    }
   }
 }
