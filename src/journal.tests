@@ -65,6 +65,41 @@ test "a line that's changed, lost or repeated stops the worker, which leaves the
   expect io.read_text("books/journal") == whole[0] + rest
 }
 
+test "a damaged header stops the worker, since the books' id is in every key" {
+  start_with_gifts()
+  whole = lines()
+  id = read("books").id
+  contents = each("", whole[1] + whole[2], whole[0].replace(id, "other") + whole[1])
+  io.save("books/journal", contents)
+  expect open("books") fails Problem.damaged(1)
+  expect io.read_text("books/journal") == contents
+}
+
+// Skipping such an entry could lose a payout that has been made, or count a gift twice.
+test "an intact line that doesn't follow from the earlier ones stops the worker" {
+  start_with_gifts()
+  entry = each(
+    `{"record":{"type":"gift","id":"g1","project":"curl","amount":5.00,"donor":"Ann"}}`,
+    `{"open":{"project":"wget","amount":1,"terms":{"fee":0,"max_fee_percent":2},"at":"2027-01-08T00:00:00Z"}}`,
+    `{"settle":{"project":"curl","number":1,"outcome":{"paid":"tr_1"}}}`,
+    `{"settle":{"project":"wget","number":1,"outcome":{"paid":"tr_1"}}}`,
+    `{"from_a_later_release":{}}`,
+  )
+  io.save("books/journal", lines().join("") + frame(4, "[{entry}]") + "\n")
+  expect open("books") fails Problem.damaged(4)
+}
+
+test "wherever a crash cuts the last line, its batch counts whole or not at all" {
+  start_with_gifts()
+  whole = lines()
+  for size in 0..whole[2].size {
+    io.save("books/journal", whole[0] + whole[1] + whole[2].first_bytes(size))
+    add_gifts(["g3"])
+    lacks_only_its_end = size == whole[2].size - 1
+    expect read("books").ledger.received == if lacks_only_its_end { 15 } else { 10 }
+  }
+}
+
 // ## Checkpoints
 
 fn make_checkpoint() {

@@ -234,6 +234,13 @@ test "a payout that's stuck holds up no other, and is left for the next run" {
   })
 }
 
+test "refused lines decide the exit code, even if payouts are left too" {
+  with_books(() => {
+    result = run_command("{run_books} --patience 1s", input: payable("app", "stuck", 20) + "oops")
+    expect result.exit_code == 1 and result.stderr.contains("left for the next run: 1\n")
+  })
+}
+
 // Projects whose calls get no answer in time.
 fn hanging(count: Int) -> Text {
   List.filled_by(count, n => payable("p{n}", "hangs", 20)).join("")
@@ -457,6 +464,33 @@ test "nothing is acknowledged or sent once the disk fails" {
 
     set_disk_fault(:ok)
     finish_and_check()
+  })
+}
+
+test "a damaged journal stops every command, and nothing is sent" {
+  with_books(() => {
+    set_peer("service", :down)
+    _ = run_command("{run_books} --patience 1s", input: feed())
+    set_peer("service", :ok, optional: true)
+    damaged =
+      (read_file("books/journal") else panic("init has made it")).replace("bank-a", "bank-x")
+    write_file("books/journal", damaged)
+
+    expect run_command(each(run_books, "status books", "statements books app"))
+      == CommandResult { exit_code: 2, stderr: "upstream: line 2 of the journal is damaged\n" }
+    expect Peers.bodies.is_empty() and read_file("books/journal") == damaged
+  })
+}
+
+test "a checkpoint that can't be saved doesn't stop the work" {
+  with_books(() => {
+    process = start_command(run_books)
+    wait(1s)
+    write_file("books/checkpoint/in-the-way", "")
+    process.type_text(feed())
+    process.close_input()
+    expect process.wait_for_exit(1m) == 0 and process.stderr().contains("wasn't saved")
+    expect Peers.paid["bank-a"] == 69.75 and Peers.paid["bank-z"] == 49.75
   })
 }
 
