@@ -33,6 +33,14 @@ test "books are never made by accident, or made twice" {
   expect create("books") fails Problem.already_exists
 }
 
+test "each set of books gets an id of its own" {
+  var ids = Set<Text>()
+  for n in 0..100 {
+    create("books-{n}")
+    expect ids.add(read("books-{n}").id)
+  }
+}
+
 test "only one worker has the books, though anyone can read them" {
   start_with_gifts()
   _first = open("books")

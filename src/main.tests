@@ -1,6 +1,7 @@
 // These tests run the real main on a simulated machine.
 import json
 import tasks
+import time
 import server/scenarios {
   CommandResult, FakeResponse, PeerRequest, Peers, becomes_true, peer_address, read_file,
   run_command, set_disk_fault, set_peer, start_command, wait, write_file,
@@ -140,6 +141,7 @@ test "small gifts are combined until they justify the fee" {
       == CommandResult { stdout: "recorded g2\n", stderr: "payout 1 to app was paid: tr_1\n" }
     expect Peers.paid["bank"] == 12.25 and row("app") == "12.25 0.00 0.00 0.25"
     expect run_command("statements books app").stdout.contains("gifts from Ann  12.50\n")
+    expect run_command("statements books app").stdout.contains("opened {time.date(Clock.now())}\n")
     expect run_command("statements books ap").exit_code == 1
   })
 }
@@ -274,6 +276,16 @@ test "a run ends when each payout has had a try, and its patience has run out af
     process = start_command(command, piped_input: hanging(6).bytes)
     expect process.wait_for_exit(21s) is none and Peers.bodies.size == 6
     expect process.wait_for_exit(2s) == 3
+  })
+}
+
+test "a run waits for as long as its input is open, and then for ten minutes" {
+  with_books(() => {
+    process = start_command(run_books)
+    process.type_text(payable("app", "stuck", 20))
+    expect process.wait_for_exit(1h) is none
+    process.close_input()
+    expect process.wait_for_exit(9m + 59s) is none and process.wait_for_exit(2s) == 3
   })
 }
 
