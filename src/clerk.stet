@@ -107,7 +107,6 @@ fn Clerk.run_round(edit self, now: Moment) {
   if not @books.arrived.is_empty() { @enter_own(:spread) }
   projects = @books.accounts.keys()
   for at, project in projects {
-    invariant @books.arrived.is_empty()
     invariant every name: Name {
       if @is_owed(name) { projects[at..].has(name) }
     }

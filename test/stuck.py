@@ -20,12 +20,14 @@ service.answer = answer
 
 feed = ""
 for n, destination in enumerate(["hangs"] * 96 + ["fails"] * 2000 + ["bank"]):
-    feed += json.dumps({"type": "details", "id": f"d{n}", "project": f"p{n}", "destination": destination}) + "\n"
-    feed += json.dumps({"type": "gift", "id": f"g{n}", "project": f"p{n}", "amount": 20}) + "\n"
+    details = {"type": "details", "id": f"d{n}", "project": f"p{n}", "destination": destination}
+    gift = {"type": "gift", "id": f"g{n}", "project": f"p{n}", "amount": 20}
+    feed += f"{json.dumps(details)}\n{json.dumps(gift)}\n"
 
 run = subprocess.run(
     RUN + ["--timeout", "1s", "--patience", "2s"],
     input=feed, capture_output=True, text=True, timeout=120,
 )
-assert run.returncode == 3 and run.stderr.endswith("left for the next run: 2096\n"), run.stderr[-500:]
+assert run.returncode == 3, run.stderr[-500:]
+assert run.stderr.endswith("left for the next run: 2096\n"), run.stderr[-500:]
 assert [order["destination"] for order in service.paid] == ["bank"]
