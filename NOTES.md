@@ -18,6 +18,10 @@
 - **Who can give up on a payout?** Only the service, by refusing it. There's no command to cancel one,
   since it may have been made. One that the service never answers for stays "being paid", as does one
   that's opened again for another amount after the books are restored from an old backup.
+- **How long may calls that hang delay another project?** Nothing tells us that a call will hang
+  until it's tried, and we keep to `--calls`. So a payout waits for the first tries that are ahead of
+  it, and its own retries wait for other retries: 96 calls that hang take 12 minutes with the default
+  options. It's delayed, but every run sends it.
 - **Who bears the fee?** The project that's paid. It's a flat amount for each payout.
 
 ## Rules that must always hold
@@ -54,9 +58,9 @@ entry, or it would change the amounts in books that already exist.
 - A refused payout costs no fee. Its money waits until the project sends details again, unless it has
   sent different ones in the meantime.
 - Retries start after about a second and slow to one in five minutes. A Retry-After is obeyed for up
-  to an hour.
+  to an hour. It applies to that payout alone, and a new run doesn't remember it.
 - Retries use all but one of the `--calls`, which leaves one for new payouts. With `--calls 1`, a new
-  payout waits for one retry at most. First tries wait in line for each other, and so do retries.
+  payout waits for one retry at most.
 - A run tries every payout at least once before its `--patience` starts to count. So if every call
   hangs, it takes one `--timeout` longer for each `--calls` payouts.
 - A statement adds up each donor's gifts, by name, and shows the part that the project kept. Those

@@ -81,27 +81,58 @@ percentages, took 40 s and under 1 GB, and `status` then took under a second.
 
 ## What's proved
 
-- The totals of paid, being paid, waiting and fees add up to what was received, which is the sum of
-  the recorded gifts. No id is recorded twice.
-- Spreading always ends, and hands out exactly what was given, whatever loops there are.
-- Before a choice takes effect, the gifts that came before it are spread by the old percentages.
-- The part of an amount that one project passes on, and each recipient's part of that, are worked
-  out to within a millionth of what its percentages say.
-- An amount is found worthwhile exactly when it's more than the fee and the fee is within the limit,
-  and no payout breaks that limit.
-- The sources in the statement that's sent add up to the payout, the fee and what's carried forward.
-- A project's account never changes a payout once it's opened, or gives two the same number.
-- When a batch changes the books, the journal is synced before that batch is acknowledged or its
-  payouts go to be sent. That the journal gets the right entries is only tested.
+These hold for every input.
 
-The proofs don't rule out a panic, and overflow is checked at run time.
+- **Every cent is somewhere.** The totals of paid, being paid, waiting and fees add up to what was
+  received, which is the sum of the recorded gifts. Printing them is only tested.
+- **A record counts once.** The books refuse one exactly when its id is in use or they're full, and
+  they never forget one. Reading it from its line is only tested.
+- **A gift follows the percentages that it found.** A project's percentages are those of its latest
+  choice, and before a choice takes effect, the earlier gifts are spread by the old ones.
+- **Spreading always ends, and hands out exactly what was given,** whatever loops there are.
+- **A single hop is right.** Given a project's percentages, what it keeps and each recipient's part
+  of the rest are within a millionth of what they say, and a part goes to its own recipient, under
+  the sender's name. How hops are put together is only tested, as are finding closed loops and when
+  a remainder or a slow loop stops.
+- **A payout is opened only to the project's latest details,** and never after they're withdrawn or
+  a payout there was refused, until it sends details again. One that's already under way goes on.
+- **The fee is justified.** An amount is found worthwhile exactly when it's more than the fee and
+  the fee is within the limit. A payout is opened on the run's `--fee` and `--max-fee-percent`, and
+  never breaks that limit. Reading the options is only tested.
+- **A round leaves nobody owed.** After it, every gift is spread, and each project with details and
+  a worthwhile balance has a payout under way, whatever state the others are in. That rounds happen,
+  and that the payout then reaches the service, are only tested.
+- **A statement adds up.** The one that's sent lists exactly the payout's sources, and they add up
+  to the payout, the fee and what's carried forward. An account keeps money under the source that it
+  came with, even through a refused payout. Writing the statement as JSON or text is only tested.
+- **A retry is the same payout.** The books never change or drop a payout once it's opened, or give
+  two of a project's the same number. While one is being sent, each try has the same payout and key,
+  no try follows an answer, and the outcome is that answer. That different payouts get different
+  keys, and reading the answer, are only tested.
+- **Saving comes first.** When a batch changes the books, the journal is synced before that batch is
+  acknowledged or its payouts go to be sent. That the journal gets the right entries is only tested.
+
+The proofs don't rule out a panic.
+
+## What's checked at run time
+
+- Overflow, and the limits on each record and option.
+- Each journal line's checksum and number, and that a replayed payout comes to the amount that was
+  saved. The checkpoint's own checksum, and that the journal still begins as it did.
 
 ## What's only tested
 
+Besides the limits named above:
+
 - That money ends with the right projects, under the right sources, after many hops and loops. It's
-  compared with two models.
+  compared with a model that doesn't round. Two more models check changes of percentages, and which
+  payouts are sent through changes of details, refusals and restarts.
 - That a payout is never paid twice, and an acknowledged gift never lost. The real `main` runs
   through simulated kills, power cuts, failing disks and lost replies, and test/kills.py kills the
-  built program.
-- That a project with missing details or a stuck payout holds up no other.
-- Reading records, replaying the journal, the checkpoint, and the printed reports.
+  built program. It also relies on the service, which has only ever been a stand-in.
+- That payouts which fail, hang or are told to come back later keep no other from being sent.
+  test/stuck.py puts over 2,000 of them ahead of a good one.
+- When retries are made, and when a run gives up.
+- That existing books replay as they did. Two journals from the first release pin the amounts, with
+  slow and closed loops and a refusal, and the key and bytes of a payout that was left under way.
+- The checkpoint, recovery from a torn journal, and who can read the books.
