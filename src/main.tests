@@ -494,6 +494,18 @@ test "a damaged journal stops every command, and nothing is sent" {
   })
 }
 
+test "a journal that's cut short after a run isn't taken for one that a crash tore" {
+  with_books(() => {
+    finish_and_check()
+    cut = (read_file("books/journal") else panic("init has made it")).first_bytes(200)
+    write_file("books/journal", cut)
+
+    result = run_command(each(run_books, "status books", "statements books app"))
+    expect result.exit_code == 2 and result.stdout == "" and result.stderr.contains("cut short")
+    expect read_file("books/journal") == cut
+  })
+}
+
 test "a checkpoint that can't be saved doesn't stop the work" {
   with_books(() => {
     process = start_command(run_books)
