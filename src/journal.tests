@@ -158,6 +158,41 @@ test "a checkpoint doesn't hide a journal that was restored or damaged" {
   expect read("books") fails Problem.damaged(2)
 }
 
+type Damage = cut_off | zero_the_rest | zero(size: u8) | remove(size: u8) | overwrite(u8)
+
+fn damaged(whole: [u8], at: Int, damage: Damage) -> List<u8> {
+  rest = whole[at..]
+  match damage {
+    :cut_off => copy whole[..at]
+    :zero_the_rest => concat([whole[..at], List.filled(rest.size, u8(0))])
+    :zero(size) => {
+      count = min(Int(size), rest.size)
+      concat([whole[..at], List.filled(count, u8(0)), rest[count..]])
+    }
+    :remove(size) => concat([whole[..at], rest[min(Int(size), rest.size)..]])
+    :overwrite(byte) => concat([whole[..at], [byte], rest[1..]])
+  }
+}
+
+test "no damage loses what a checkpoint has seen without a word" (from_end: u16, damage: Damage) {
+  start_with_gifts()
+  make_checkpoint()
+  expected = read("books").ledger
+  (whole, saved) = (io.read("books/journal"), io.read("books/checkpoint"))
+  contents = damaged(whole, whole.size - 1 - Int(from_end) % whole.size, damage)
+  io.save("books/journal", contents)
+
+  (_, books) = open("books") catch Problem(_) {
+    expect io.read("books/journal") == contents and io.read("books/checkpoint") == saved
+    return
+  }
+
+  // Only an earlier state of the journal, as a backup has, can be opened with less in it.
+  if books.ledger != expected {
+    expect whole.starts_with(contents) and Log.line.calls.size == 1
+  }
+}
+
 // ## Earlier releases
 
 const first_release: [u8] = embed "../test/first-release.journal"
