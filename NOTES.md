@@ -69,4 +69,7 @@ entry, or it would change the amounts in books that already exist.
 - Only `init` makes books, so a mistyped folder can't lead to a feed being paid again. Only one worker
   uses them at a time, and only their owner can read them.
 - A last line of the journal that a crash cut short is dropped, since nothing in it was acknowledged
-  or sent. Any other damage stops every command, and the file is left as it is.
+  or sent. Any other damage stops every command, and the file is left as it is. That includes a cut
+  in a line that the checkpoint shows was once whole. Deleting the checkpoint accepts that loss.
+- A journal that ends with a whole line, but has fewer lines than the checkpoint saw, is taken for a
+  restored backup. It's used, with a warning on standard error.

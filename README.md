@@ -75,9 +75,10 @@ answer whenever the key comes again, and reject a known key that has a different
 | 2 | It couldn't start or go on, as with a bad option, a full disk or a damaged journal. |
 | 3 | The input ended, every payout had a try, and then none settled for 10 minutes (`--patience`). The next run goes on with them. |
 
-In the folder, `journal` is the books, and `checkpoint` is a cache that may be deleted. The books
-are held in memory. A million gifts among 2,000 projects, with loops throughout and 1,000 changes of
-percentages, took 40 s and under 1 GB, and `status` then took under a second.
+In the folder, `journal` is the books. `checkpoint` makes starting quicker, and shows if the journal
+has lost its end. It may be deleted. The books are held in memory. A million gifts among 2,000
+projects, with loops throughout and 1,000 changes of percentages, took 40 s and under 1 GB, and
+`status` then took under a second.
 
 ## What's proved
 
@@ -135,4 +136,5 @@ Besides the limits named above:
 - When retries are made, and when a run gives up.
 - That existing books replay as they did. Two journals from the first release pin the amounts, with
   slow and closed loops and a refusal, and the key and bytes of a payout that was left under way.
-- The checkpoint, recovery from a torn journal, and who can read the books.
+- The checkpoint, recovery from a torn journal, noticing one that's cut short, and who can read the
+  books.

@@ -1,5 +1,6 @@
-// A copy of the ledger, which saves replaying the journal from its start. It's only a cache: it's
-// used if it's intact and the journal still begins with the lines that it was made from.
+// A copy of the ledger, which saves replaying the journal from its start. It's used if it's intact
+// and the journal still begins with the lines that it was made from. It also shows how many lines
+// the journal once had.
 import bytes { Bytes }
 import crc
 import io
@@ -25,17 +26,19 @@ pub fn save(folder: Path, checkpoint: Checkpoint) {
   io.save(path_in(folder), contents, durable: false)
 }
 
-// Returns none if there's no checkpoint that fits this journal.
-pub fn load(folder: Path, journal: Path) -> Checkpoint? {
+pub fn remove(folder: Path) { io.remove(path_in(folder)) }
+
+// Returns none if there's no checkpoint, or it's damaged.
+pub fn load(folder: Path) -> Checkpoint? {
   contents = io.read(path_in(folder)) catch io.Error { reason: :missing, .. } { return none }
   end = try Size.of(contents.size - 4)
   if contents.be32(end) != crc.crc32(0, contents[..end]) { return none }
-  checkpoint = try bytes.try_decode<Checkpoint>(contents[..end])
+  bytes.try_decode<Checkpoint>(contents[..end])
+}
 
+pub fn Prefix.begins(self, journal: Path) -> Bool {
   var checksum: u32 = 0
-  io.open(journal).read_with(max_bytes: checkpoint.covers.size, piece => {
-    checksum = crc.crc32(checksum, piece)
-  })
+  io.open(journal).read_with(max_bytes: @size, piece => { checksum = crc.crc32(checksum, piece) })
 
-  if checksum == checkpoint.covers.checksum { checkpoint } else { none }
+  checksum == @checksum
 }

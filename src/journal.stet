@@ -14,7 +14,7 @@ Header is Json { is_saved = true }
 
 pub data Books { id: Text, ledger: Ledger }
 
-pub type Problem = no_books | already_exists | in_use | damaged(line: Int)
+pub type Problem = no_books | already_exists | in_use | damaged(line: Int) | cut_short(line: Int)
 
 pub Problem is Shown {
   fn text(self) -> LogLine {
@@ -23,6 +23,8 @@ pub Problem is Shown {
       :already_exists => "that folder already has books"
       :in_use => "another worker is using those books"
       :damaged(line) => "line {line} of the journal is damaged"
+      :cut_short(line) =>
+        "the journal is cut short in line {line}: restore it, or delete the checkpoint to go on"
     }
   }
 }
@@ -30,7 +32,8 @@ pub Problem is Shown {
 // The right to add to the books, which only one worker has at a time.
 pub type Journal { folder: Path, lock: io.Lock, file: io.Appender, progress: Progress }
 
-// The journal's whole lines, and how many of them the checkpoint covers.
+// The journal's whole lines, and how many of them the checkpoint covers. If no checkpoint fits,
+// that's just the header.
 data Progress { lines: Prefix, in_checkpoint: Int }
 
 fn path_in(folder: Path) -> Path { "{folder}/journal" }
@@ -64,6 +67,9 @@ pub fn open(folder: Path) -> (Journal, Books) {
   })
 
   (books, progress) = take replayed else panic("the save has called its closure")
+
+  // A checkpoint from before a restore would make the next torn line look like damage.
+  if progress.in_checkpoint == 1 { checkpoint.remove(folder) }
   (Journal { folder, lock, file: io.open_appender(path_in(folder)), progress }, books)
 }
 
@@ -89,8 +95,10 @@ fn replay<E>(folder: Path, on_line: fn([u8]) fails E) -> (Books, Progress) {
   if not io.exists(path_in(folder)) { fail Problem.no_books }
 
   // The checkpoint is read first, so that a running worker can't get it ahead of the reader.
-  start = checkpoint.load(folder, path_in(folder))
-    else Checkpoint { covers: Prefix { line_count: 1 }, ledger: Ledger() }
+  var saved = checkpoint.load(folder)
+  once_whole = saved?.covers.line_count else 0
+  if saved is some(found) and not found.covers.begins(path_in(folder)) { saved = none }
+  start = take saved else Checkpoint { covers: Prefix { line_count: 1 }, ledger: Ledger() }
   var Checkpoint { covers, ledger: books } = take start
   var reader = io.reader(path_in(folder)), lines = Prefix {}
 
@@ -106,8 +114,12 @@ fn replay<E>(folder: Path, on_line: fn([u8]) fails E) -> (Books, Progress) {
       entries = parse_line<List<Entry>>(number, line) else {
         // A crash leaves a last line that has no end, or has zeros where a page wasn't written.
         has_end = reader.position() > lines.size + line.size
-        if not has_end or (line.has(0) and reader.fill(1) == 0) { break }
-        fail Problem.damaged(number)
+        is_torn = not has_end or (line.has(0) and reader.fill(1) == 0)
+        if not is_torn { fail Problem.damaged(number) }
+
+        // But no crash tears a line that was once whole, and such a line may have been acted on.
+        if number <= once_whole { fail Problem.cut_short(number) }
+        break
       }
 
       for entry in entries {
@@ -117,6 +129,10 @@ fn replay<E>(folder: Path, on_line: fn([u8]) fails E) -> (Books, Progress) {
 
     on_line(line)
     lines.add_line(line)
+  }
+
+  if lines.line_count < once_whole {
+    Log.line("the journal has lost its lines from {lines.line_count + 1} on, or it's a backup")
   }
 
   (Books { id: header.id, ledger: books }, Progress { lines, in_checkpoint: covers.line_count })

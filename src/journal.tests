@@ -158,6 +158,27 @@ test "a checkpoint doesn't hide a journal that was restored or damaged" {
   expect read("books") fails Problem.damaged(2)
 }
 
+test "a journal that's cut short can be used once its checkpoint is deleted" {
+  start_with_gifts()
+  make_checkpoint()
+  whole = lines()
+  io.save("books/journal", whole[0] + whole[1] + whole[2].first_bytes(40))
+  expect open("books") fails Problem.cut_short(3)
+  io.remove("books/checkpoint")
+  add_gifts(["g3"])
+  expect read("books").ledger.records.keys() == ["g1", "g3"]
+}
+
+test "a line that a crash tore is still dropped after a checkpoint, or after a restore" {
+  start_with_gifts()
+  make_checkpoint()
+  kept = each(1, 2, 3)
+  io.save("books/journal", lines()[..kept].join(""))
+  add_gifts(["g3"])
+  io.save("books/journal", lines()[..kept].join("") + lines()[kept].first_bytes(40))
+  expect read("books").ledger.records.size == kept - 1
+}
+
 type Damage = cut_off | zero_the_rest | zero(size: u8) | remove(size: u8) | overwrite(u8)
 
 fn damaged(whole: [u8], at: Int, damage: Damage) -> List<u8> {
