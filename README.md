@@ -134,6 +134,7 @@ Besides the limits named above:
 - That payouts which fail, hang or are told to come back later keep no other from being sent.
   test/stuck.py puts over 2,000 of them ahead of a good one.
 - When retries are made, and when a run gives up.
+- That spreading isn't slowed by projects that the gifts don't reach.
 - That existing books replay as they did. Two journals from the first release pin the amounts, with
   slow and closed loops and a refusal, and the key and bytes of a payout that was left under way.
 - The checkpoint, recovery from a torn journal, noticing one that's cut short, and who can read the

@@ -3,23 +3,39 @@ import graph
 import ./records { Name }
 import ./splits { Split }
 
-// Returns the projects that are in a closed loop, which is a group that passes all of its money
-// round among its members. A project that only feeds such a group isn't in it.
-pub fn closed(splits: Map<Name, Split>) -> Set<Name> {
-  var keeps_nothing = List<Name>(), edges = List<(Name, Name)>()
-  for project, split in splits {
-    if split.total < 100 { continue }
-    keeps_nothing.push(project)
-    for recipient in split.recipients { edges.push((project, recipient)) }
+// A closed loop is a group that passes all of its money round among its members. A project that
+// only feeds such a group isn't in it. They're looked for only where money goes, since a few gifts
+// reach few of the projects.
+pub type Loops { searched: Set<Name> = Set(), pub readonly closed: Set<Name> = Set() }
+
+pub fn Loops.new() -> Loops { Loops {} }
+
+// After this, `closed` has the project if it's in a closed loop. `splits` is the same in each call.
+pub fn Loops.search(edit self, start: Name, splits: Map<Name, Split>) {
+  if not @is_new_candidate(start, splits) { return }
+
+  // An earlier search went on to all that it could reach, so no loop is only partly in this one.
+  // No project joins the list twice, so it's never longer than `splits`.
+  var keeps_nothing: List<Name> = [start], edges = List<(Name, Name)>()
+  for at in 0..splits.size {
+    project = copy (keeps_nothing.get(at) else break)
+    for recipient in splits[project].recipients {
+      edges.push((project, recipient))
+      if @is_new_candidate(recipient, splits) { keeps_nothing.push(recipient) }
+    }
   }
 
-  var found = Set<Name>()
   for group in graph.strongly_connected_components(keeps_nothing, edges) {
     members = Set.of(group)
-    if group.all(project => passes_all_to(members, splits.get(project))) { found.add_all(members) }
+    if group.all(project => passes_all_to(members, splits.get(project))) {
+      @closed.add_all(members)
+    }
   }
+}
 
-  found
+// This is true once for each project that keeps nothing.
+fn Loops.is_new_candidate(edit self, project: Name, splits: Map<Name, Split>) -> Bool {
+  splits.get(project)?.total == 100 and @searched.add(project)
 }
 
 fn passes_all_to(members: Set<Name>, split: read Split?) -> Bool {

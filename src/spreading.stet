@@ -1,6 +1,6 @@
 // Spreads gifts from project to project, a hop at a time.
 import ./funds { Funds, Source }
-import ./loops
+import ./loops { Loops }
 import ./money { Money }
 import ./records { Gift, Name }
 import ./splits { Split }
@@ -23,13 +23,12 @@ pub fn spread(gifts: [Gift], splits: Splits, hops: Int = max_hops) -> Map<Name, 
   claim result.values().sum(funds => funds.total.units) == given(gifts)
   claim terminates
 
-  if gifts.is_empty() { return Map() }  // A run of choices needn't search for loops each time.
-
-  var flow = Flow { in_closed_loop: loops.closed(splits) }
+  var flow = Flow {}
   for at, gift in gifts {
     invariant flow.total() == given(gifts[..at])
 
     source: Source = if gift.donor is some(donor) { :donor(donor) } else { :anonymous }
+    flow.loops.search(gift.project, splits)
     flow.receive(gift.project, source, money.from_cash(gift.amount), splits.get(gift.project))
   }
 
@@ -54,7 +53,7 @@ type Pots = Map<Name, Money>
 spec fn in_pots(pots: Pots) -> Int { pots.values().sum(amount => amount.units) }
 
 type Flow {
-  in_closed_loop: Set<Name>,
+  loops: Loops = Loops(),
   kept: Map<Name, Funds> = Map(),
   leaving: Pots = Map(),
   remainders: Pots = Map(),
@@ -76,7 +75,7 @@ fn Flow.receive(edit self, project: Name, source: Source, amount: Money, split: 
   claim if split is none { identical(@leaving, old @leaving) }
 
   // The project keeps what its percentages leave, under the money's source. No other is touched.
-  spec share = if split is some(chosen) and not (old @in_closed_loop).has(project) {
+  spec share = if split is some(chosen) and not (old @loops).closed.has(project) {
     amount.units * chosen.weights.sum() / 100_00
   } else {
     0
@@ -95,7 +94,7 @@ fn Flow.receive(edit self, project: Name, source: Source, amount: Money, split: 
   }
 
   // Money that entered a closed loop would circulate forever, so the first member keeps it.
-  passed = if split is some(chosen) and not @in_closed_loop.has(project) {
+  passed = if split is some(chosen) and not @loops.closed.has(project) {
     chosen.passed_on(amount)
   } else {
     0
@@ -153,6 +152,8 @@ fn Flow.pass_on(edit self, project: Name, amount: Money, split: Split, onward: S
     invariant Flow.receive.calls.size == at
 
     recipient = split.recipients[at]
-    @receive(recipient, source, part, onward.get(recipient))
+    next = onward.get(recipient)
+    if next?.total == 100 { @loops.search(recipient, onward) }  // Most are spared a second lookup.
+    @receive(recipient, source, part, next)
   }
 }
