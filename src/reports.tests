@@ -1,5 +1,6 @@
 import ./payouts { Outcome, Terms }
 import ./records
+import ./samples { gift_to }
 
 fn Ledger.take_in(edit self, line: Str) { @apply(:record(records.parse(line))) }
 
@@ -81,4 +82,22 @@ test "each statement picks up where the last one stopped" {
     payout                     49.75
 
     """
+}
+
+// The statement for a payout of one gift from each of these donors.
+fn statement_for(donors: [Text]) -> Text {
+  var books = Ledger()
+  books.take_in(`{"type":"details","id":"d1","project":"app","destination":"bank"}`)
+  for n, donor in donors {
+    books.apply(:record(:gift(gift_to("app", 20, donor: donor, id: "g{n}"))))
+  }
+
+  books.apply(:spread)
+  books.pay("app", none)
+  statements(books.accounts["app"])
+}
+
+test "one donor's long name doesn't make every line of a statement as long" {
+  printed = statement_for(["x".repeat(20_000)] + List.filled_by(100, n => "Donor {n}"))
+  expect printed.size < 100_000
 }
