@@ -101,3 +101,10 @@ test "one donor's long name doesn't make every line of a statement as long" {
   printed = statement_for(["x".repeat(20_000)] + List.filled_by(100, n => "Donor {n}"))
   expect printed.size < 100_000
 }
+
+test "whatever a donor is called, each source has one short line" (name: records.Words) {
+  donor = name + each("", "x", "界", "\n", "\u{202e}").repeat(each(10, 300, 2000))
+  lines = statement_for([donor, "Not {donor}"]).lines().map(line => "{line}")
+  expect lines.size == 6 and lines[2].ends_with("  20.00") and lines[3].ends_with("  20.00")
+  expect lines.all(line => unicode.display_width(line) <= 320)
+}
