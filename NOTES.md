@@ -64,7 +64,7 @@ entry, or it would change the amounts in books that already exist.
 - A run tries every payout at least once before its `--patience` starts to count. So if every call
   hangs, it takes one `--timeout` longer for each `--calls` payouts.
 - A statement adds up each donor's gifts, by name, and shows the part that the project kept. Those
-  names are sent to the payout service.
+  names are sent to the payout service whole, and `statements` prints their first 250 bytes.
 - If lines were refused and payouts are left too, the exit code is 1.
 - Only `init` makes books, so a mistyped folder can't lead to a feed being paid again. Only one worker
   uses them at a time, and only their owner can read them.

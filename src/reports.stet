@@ -9,6 +9,9 @@ import ./money
 import ./payouts { Outcome, Payout }
 import ./totals { Totals }
 
+// A donor's name has no limit, and every line of a statement is as wide as the widest.
+const max_name_bytes = 250
+
 pub fn status(books: Ledger) -> Text {
   var rows: List<List<Text>> = [["project", "paid", "being paid", "waiting", "fees"]]
   for project in books.accounts.keys().sorted() {
@@ -67,9 +70,13 @@ fn statement(payout: Payout, outcome: Outcome?) -> Text {
 
 fn describe(source: Source) -> Text {
   match source {
-    :donor(name) => "gifts from {name}"
+    :donor(name) => "gifts from {shortened(name)}"
     :anonymous => "anonymous gifts"
     :project(name) => "passed on by {name}"
     :carried_over => "left from the last payout"
   }
+}
+
+fn shortened(name: Str) -> Text {
+  if name.size <= max_name_bytes { name } else { "{name.first_bytes(max_name_bytes)}…" }
 }

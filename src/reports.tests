@@ -108,3 +108,9 @@ test "whatever a donor is called, each source has one short line" (name: records
   expect lines.size == 6 and lines[2].ends_with("  20.00") and lines[3].ends_with("  20.00")
   expect lines.all(line => unicode.display_width(line) <= 320)
 }
+
+test "a name is printed whole up to 250 bytes, and marked if it's shortened" {
+  name = "é".repeat(125)
+  printed = statement_for([name, name + "x"])
+  expect printed.contains("from {name}  ") and printed.contains("from {name}…  ")
+}
