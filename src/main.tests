@@ -4,7 +4,7 @@ import tasks
 import time
 import server/scenarios {
   CommandResult, FakeResponse, PeerRequest, Peers, becomes_true, peer_address, read_file,
-  run_command, set_disk_fault, set_peer, start_command, wait, write_file,
+  read_file_bytes, run_command, set_disk_fault, set_peer, start_command, wait, write_file,
 }
 import ./money { Cash }
 import ./samples { choice_line, details_line, gift_line }
@@ -503,6 +503,20 @@ test "a journal that's cut short after a run isn't taken for one that a crash to
     result = run_command(each(run_books, "status books", "statements books app"))
     expect result.exit_code == 2 and result.stdout == "" and result.stderr.contains("cut short")
     expect read_file("books/journal") == cut
+  })
+}
+
+test "a worker that keeps running saves a checkpoint every hour" {
+  with_books(() => {
+    process = start_command("{run_books} --every 1m")
+    for id in ["g1", "g2"] {
+      earlier = read_file_bytes("books/checkpoint")
+      process.type_text(gift_line(id, "app", 1))
+      wait(58m)
+      expect read_file_bytes("books/checkpoint") == earlier
+      wait(3m)
+      expect read_file_bytes("books/checkpoint") != earlier
+    }
   })
 }
 
