@@ -85,16 +85,17 @@ projects, with loops throughout and 1,000 changes of percentages, took 40 s and 
 These hold for every input.
 
 - **Every cent is somewhere.** The totals of paid, being paid, waiting and fees add up to what was
-  received, which is the sum of the recorded gifts. Printing them is only tested.
+  received, which is the sum of the recorded gifts. Which of the four a cent is counted in is only
+  tested, as is printing them.
 - **A record counts once.** The books refuse one exactly when its id is in use or they're full, and
-  they never forget one. Reading it from its line is only tested.
+  they never forget one. Reading it from its line, and answering it, are only tested.
 - **A gift follows the percentages that it found.** A project's percentages are those of its latest
   choice, and before a choice takes effect, the earlier gifts are spread by the old ones.
 - **Spreading always ends, and hands out exactly what was given,** whatever loops there are.
 - **A single hop is right.** Given a project's percentages, what it keeps and each recipient's part
   of the rest are within a millionth of what they say, and a part goes to its own recipient, under
-  the sender's name. How hops are put together is only tested, as are finding closed loops and when
-  a remainder or a slow loop stops.
+  the sender's name. The exception is a closed loop, where the project keeps it all. How hops are
+  put together is only tested, as are finding closed loops and when a remainder or a slow loop stops.
 - **A payout is opened only to the project's latest details,** and never after they're withdrawn or
   a payout there was refused, until it sends details again. One that's already under way goes on.
 - **The fee is justified.** An amount is found worthwhile exactly when it's more than the fee and
@@ -103,13 +104,14 @@ These hold for every input.
 - **A round leaves nobody owed.** After it, every gift is spread, and each project with details and
   a worthwhile balance has a payout under way, whatever state the others are in. That rounds happen,
   and that the payout then reaches the service, are only tested.
-- **A statement adds up.** The one that's sent lists exactly the payout's sources, and they add up
-  to the payout, the fee and what's carried forward. An account keeps money under the source that it
-  came with, even through a refused payout. Writing the statement as JSON or text is only tested.
+- **A statement adds up.** It lists exactly the payout's sources, and they add up to the payout, the
+  fee and what's carried forward. An account keeps money under the source that it was credited with,
+  even through a refused payout. That it's credited with the sources that spreading found is only
+  tested, as are sending the statement and printing it.
 - **A retry is the same payout.** The books never change or drop a payout once it's opened, or give
-  two of a project's the same number. While one is being sent, each try has the same payout and key,
-  no try follows an answer, and the outcome is that answer. That different payouts get different
-  keys, and reading the answer, are only tested.
+  two of a project's the same number. While one is being sent, each try is given the same payout and
+  key, and no try follows an answer. Putting them in the request is only tested, as are reading the
+  answer, entering it in the books, and that different payouts get different keys.
 - **Saving comes first.** When a batch changes the books, the journal is synced before that batch is
   acknowledged or its payouts go to be sent. That the journal gets the right entries is only tested.
 
