@@ -9,7 +9,11 @@
   100%, and none of it leaves the loop, the percentages give no answer. We let the first of those
   projects that the money reaches keep it.
 - **What about a loop that hardly leaks?** Money that's still moving after 100,000 hops stays with
-  the project that it has reached, even if it's more than a small remainder.
+  the project that it has reached, even if it's more than a small remainder. In a ring of ten that
+  lets out 0.01%, that's 367.86 of a gift of 1,000, for a project that chose to keep nothing. And
+  everyone waits while it's spread: 28 s for a gift of 100,000 to a project that passes 99.99% to
+  itself and the rest into a web of 2,000. Should such choices be refused, or loops be solved
+  exactly? That would need a new kind of entry.
 - **How far back does a statement go?** It names the donors who gave to the project itself, and the
   projects that passed money to it. Gifts are combined before they're passed on, so it doesn't name
   those projects' donors.
@@ -17,7 +21,18 @@
   paid twice" relies on the service remembering each idempotency key for good.
 - **Who can give up on a payout?** Only the service, by refusing it. There's no command to cancel one,
   since it may have been made. One that the service never answers for stays "being paid", as does one
-  that's opened again for another amount after the books are restored from an old backup.
+  that's opened again for another amount after the books are restored from an old backup. That
+  project is then never paid again, since its later money waits behind it. Should an operator be able
+  to settle a payout by hand, after asking the service?
+- **How large a statement will the service take?** It lists every donor, and neither their number nor
+  a name's length has a limit. 20,000 donors make over 1 MB. A service that answers 413 leaves that
+  payout stuck, as above. We could limit names, or send the statement separately.
+- **Should withdrawn details stop a payout that's under way?** They don't, since it may have been
+  made. So one that's opened during an outage goes to the old destination when the service is back,
+  even if that account has been reported stolen.
+- **Should a journal that has gone back stop the worker?** If it ends at an earlier whole line, it
+  may be a backup that was restored on purpose, so we only warn. And without a checkpoint, or in the
+  hour or so of lines since the last one, a lost end can't be told from a crash at all.
 - **How long may calls that hang delay another project?** Nothing tells us that a call will hang
   until it's tried, and we keep to `--calls`. So a payout waits for the first tries that are ahead of
   it, and its own retries wait for other retries: 96 calls that hang take 12 minutes with the default
@@ -55,8 +70,8 @@ entry, or it would change the amounts in books that already exist.
   due.
 - "Being paid" includes the payout's fee, which is listed as a fee only once the payout is made.
 - A payout that's under way keeps its destination and its fee, even if new details or options come.
-- A refused payout costs no fee. Its money waits until the project sends details again, unless it has
-  sent different ones in the meantime.
+- A refused payout costs no fee. Its money waits until the project sends details again, unless its
+  latest ones already name another destination.
 - Retries start after about a second and slow to one in five minutes. A Retry-After is obeyed for up
   to an hour. It applies to that payout alone, and a new run doesn't remember it.
 - Retries use all but one of the `--calls`, which leaves one for new payouts. With `--calls 1`, a new
